@@ -1,0 +1,16 @@
+// Why a request was rejected. The client gets "ERR", the case's name and the explanation.
+pub table Rejection | explanation: Str {
+  unknown_command   | "there's no such command"
+  bad_arguments     | "the command takes other arguments"
+  bad_name          | "a name is 1 to 100 letters, digits or - _ . / @"
+  bad_value         | "a value is between -1e9 and 1e9, with at most 6 decimal places"
+  bad_batch_size    | "a batch holds 2 to 10 results"
+  bad_specification | "the low end of a specification has to be below the high end"
+  chart_exists      | "a chart with other settings has that name"
+  no_chart          | "there's no such chart"
+  line_too_long     | "a line holds at most 4096 bytes"
+  busy              | "there are too many connections"
+  unavailable       | "the store failed, so send the request again later"
+}
+
+pub fn Rejection.reply(self) -> Text { "ERR {@name} {@explanation}" }
