@@ -1,4 +1,4 @@
-// drift --listen HOST:PORT [--data DIR]
+// TOKENS=NAME:TOKEN,… drift --listen HOST:PORT [--data DIR] [--engineer NAME]…
 //
 // Collects measurements from test rigs, and keeps control charts of them. README.md lists the
 // commands.
@@ -8,21 +8,23 @@ import system
 import tasks
 import server/listener
 import server/saved_state
+import ./access { Users }
 import ./state { database }
 import ./talk
 
 data Options is cli.Cli {
-  listen: net.Address,  // where rigs and engineers connect
-  data: cli.File?,      // the folder that holds the charts (data by default)
+  listen: net.Address,        // where rigs and engineers connect
+  data: cli.File?,            // the folder that holds the charts (data by default)
+  engineer: List<Text> = [],  // a name in TOKENS that is an engineer, and not a rig
 }
 
-fn run_listener(address: net.Address) {
+fn run_listener(address: net.Address, users: Users) {
   has_listened = listener.serve(
     address.host,
     address.port,
     talk.options,
     port => Console.line("listening on {address.line_with_port(port)}"),
-    connection => talk.handle_connection(edit connection),
+    connection => talk.handle_connection(edit connection, users),
     talk.send_goodbye,
   )
   if not has_listened { tasks.quit(1) }
@@ -33,8 +35,9 @@ fn run_listener(address: net.Address) {
 fn main() {
   system.private_file_modes()  // so that this machine's other users can't read what it saves
   options = cli.read<Options>("drift")
+  users = Users.from_settings(options.engineer)
   data: Path = options.data?.path() else "data"
   with saved_state.Store = database.open_in(data, saved_state.Options {}) {
-    database.upkeep().run(() => run_listener(options.listen))
+    database.upkeep().run(() => run_listener(options.listen, users))
   }
 }

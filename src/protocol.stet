@@ -9,6 +9,13 @@ pub type Query = status(name: Name)
 
 pub type Command = create(name: Name, chart: Chart)
 
+// Parses a connection's first line, and returns its token.
+pub fn parse_sign_in(line: [u8]) -> Text {
+  text = line.utf8() else fail Rejection.not_signed_in
+  ["AUTH", token] = text.words().list()[..] else fail Rejection.not_signed_in
+  token
+}
+
 pub fn parse(line: [u8]) -> Request {
   text = line.utf8() else fail Rejection.unknown_command
   match text.words().list()[..] {

@@ -1,5 +1,8 @@
 // Why a request was rejected. The client gets "ERR", the case's name and the explanation.
 pub table Rejection | explanation: Str {
+  not_signed_in     | "the first line has to be AUTH and a token"
+  bad_token         | "nobody has that token"
+  forbidden         | "only an engineer may do that"
   unknown_command   | "there's no such command"
   bad_arguments     | "the command takes other arguments"
   bad_name          | "a name is 1 to 100 letters, digits or - _ . / @"
@@ -9,7 +12,7 @@ pub table Rejection | explanation: Str {
   chart_exists      | "a chart with other settings has that name"
   no_chart          | "there's no such chart"
   line_too_long     | "a line holds at most 4096 bytes"
-  busy              | "there are too many connections"
+  busy              | "the server is busy, so connect again later"
   unavailable       | "the store failed, so send the request again later"
 }
 

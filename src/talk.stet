@@ -4,6 +4,7 @@ import error
 import net
 import server/listener
 import server/rules
+import ./access { User, Users }
 import ./commands
 import ./protocol
 import ./queries
@@ -13,17 +14,29 @@ import ./state { database }
 const max_line_size = 4_096
 
 pub const options: listener.Options = listener.Options {
-  idle_timeout: 1h,  // A rig may be silent for a long time between measurements.
   request_read_timeout: 30s,
   shutdown_timeout: 4s,
   files_per_connection: 0,
 }
 
-pub fn handle_connection(edit connection: listener.Connection) {
+pub fn handle_connection(edit connection: listener.Connection, users: Users) {
+  connection.mark_idle()
+  first_line = connection.read_line(max_line_size)
+  user = users.sign_in(connection.socket, protocol.parse_sign_in(first_line)) catch reason {
+    return connection.send("{reason.reply()}\n")
+  }
+
+  // A rig may be silent for days. TCP keepalive drops a dead one.
+  connection.idle_timeout = forever
+  connection.send("OK {user.name} {user.role.name}\n")
+  answer_requests(edit connection, user)
+}
+
+fn answer_requests(edit connection: listener.Connection, user: User) {
   loop {
     connection.mark_idle()  // A shutdown doesn't wait for a connection that is between requests.
     line = connection.read_line(max_line_size)
-    reply = respond(line) catch e {
+    reply = respond(user, line) catch e {
       match e {
         // The client may be speaking another protocol, so its later lines mustn't run as commands.
         Rejection(:unknown_command) =>
@@ -40,8 +53,10 @@ pub fn handle_connection(edit connection: listener.Connection) {
   }
 }
 
-fn respond(line: [u8]) -> Text {
-  match protocol.parse(line) {
+fn respond(user: User, line: [u8]) -> Text {
+  request = protocol.parse(line)
+  if not user.role.may_send(request) { fail Rejection.forbidden }
+  match request {
     :query(query) => queries.run(database.state(), query)
     :command(command) =>
       database.change(rules.no_caller(), (state, _) => commands.run(edit state, command))
