@@ -37,5 +37,5 @@ pub fn Users.sign_in(self, socket: net.Conn, token: Str) -> User {
 }
 
 pub fn Role.may_send(self, request: Request) -> Bool {
-  self is :engineer or request is :query(:status(_))
+  self is :engineer or request is :command(:record(_, _, _)) | :query(:status(_))
 }

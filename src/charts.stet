@@ -1,7 +1,14 @@
 // A chart follows one repeated measurement on one machine.
-import ./units { BatchSize, Value }
+import ./units { BatchNumber, BatchSize, ResultNumber, Value }
 
 // What the machine is allowed to measure. Both ends are allowed.
 pub data Specification { low: Value, high: Value } where low < high
 
 pub data Chart { batch_size: BatchSize, specification: Specification }
+
+// A result's number alone decides its batch, so the order in which results arrive doesn't matter.
+pub fn Chart.batch_of(self, number: ResultNumber) -> BatchNumber { (number - 1) / @batch_size + 1 }
+
+pub fn Chart.position_of(self, number: ResultNumber) -> Size { (number - 1) % @batch_size }
+
+pub fn Chart.first_result_of(self, batch: BatchNumber) -> Int { (batch - 1) * @batch_size + 1 }

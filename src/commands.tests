@@ -1,9 +1,42 @@
-import ./helpers { send }
+import ./helpers { send, state_after }
 
 test "a chart can be created again, but not with other settings" {
   var state = State {}
   for _ in 0..2 { expect send(edit state, "CHART m/x 5 -2.5 2.50") == "OK" }
   expect send(edit state, each("CHART m/x 4 -2.5 2.5", "CHART m/x 5 -2.5 9")) == "ERR chart_exists"
-  expect send(edit state, "STATUS m/x") == "OK chart=m/x batch-size=5 spec=-2.5..2.5"
+  expect send(edit state, "STATUS m/x").starts_with("OK chart=m/x batch-size=5 spec=-2.5..2.5 ")
   expect send(edit state, "STATUS m/y") == "ERR no_chart"
+}
+
+test "results are batched by their numbers, in whatever order they arrive" {
+  var state = state_after(["CHART m 3 -9 9", "RESULT m 8 4", "RESULT m 2 2 2.5 7", "RESULT m 1 -1"])
+  expect send(edit state, "BATCHES m") == """
+    OK 3
+    batch=1 results=1..3 values=-1,2,2.5 mean=1.166667 range=3.5
+    batch=2 results=4..6 values=7,?,?
+    batch=3 results=7..9 values=?,4,?
+    """
+  expect send(edit state, "STATUS m")
+    .contains(" last-result=8 complete-batches=1 incomplete-batches=2")
+}
+
+test "a result that's sent again counts once, and can't be given another value" {
+  var state = state_after(["CHART m 2 -9 9", "RESULT m 2 5", "RESULT m 2 5.0"])
+  expect send(edit state, "RESULT m 1 4 6") == "ERR conflict"
+  expect send(edit state, "BATCHES m") == "OK 1\nbatch=1 results=1..2 values=?,5"
+}
+
+test "a line of results can't run past the last number" {
+  var state = state_after(["CHART m 3 -9 9", "RESULT m 1000000000000000 5"])
+  expect send(edit state, "RESULT m 1000000000000000 5 5") == "ERR bad_number"
+}
+
+test "a listing comes in pages, and keeps to its chart" {
+  var state = state_after(["CHART m 2 0 9", "CHART m2 2 0 9", "RESULT m2 1 1"])
+  expect send(edit state, "RESULT m 1{" 1 2".repeat(101)}").starts_with("OK")
+  expect send(edit state, "BATCHES m").lines().size == 1 + 100
+  expect send(edit state, "BATCHES m 100").starts_with("OK 1\nbatch=101 ")
+  expect send(edit state, "BATCHES m {each(101, Int.max_value())}") == "OK 0"
+  expect send(edit state, "CHARTS").starts_with("OK 2\nchart=m ")
+  expect send(edit state, "CHARTS m").starts_with("OK 1\nchart=m2 ")
 }

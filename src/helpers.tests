@@ -16,6 +16,12 @@ pub fn send(edit state: State, line: Str) -> Text {
   reply
 }
 
+pub fn state_after(lines: [Str]) -> State {
+  var state = State {}
+  for line in lines { expect send(edit state, line).starts_with("OK") }
+  state
+}
+
 fn respond(edit state: State, line: Str) -> Text {
   match protocol.parse(line) {
     :query(query) => queries.run(state, query)

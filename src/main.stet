@@ -8,6 +8,7 @@ import system
 import tasks
 import server/listener
 import server/saved_state
+import server/saved_state_disk
 import ./access { Users }
 import ./state { database }
 import ./talk
@@ -37,7 +38,7 @@ fn main() {
   options = cli.read<Options>("drift")
   users = Users.from_settings(options.engineer)
   data: Path = options.data?.path() else "data"
-  with saved_state.Store = database.open_in(data, saved_state.Options {}) {
+  with saved_state.Store = saved_state_disk.open_in(database, data) {
     database.upkeep().run(() => run_listener(options.listen, users))
   }
 }

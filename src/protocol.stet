@@ -1,13 +1,15 @@
 // Parses a line into a request. README.md lists the commands.
 import ./charts { Chart, Specification }
 import ./rejection { Rejection }
-import ./units { Amount, BatchSize, Name, Value }
+import ./units { Amount, BatchNumber, BatchSize, Name, ResultNumber, Value }
 
 pub type Request = query(Query) | command(Command)
 
-pub type Query = status(name: Name)
+pub type Query = status(name: Name) | charts(after: Name?) | batches(name: Name, after: Int)
 
-pub type Command = create(name: Name, chart: Chart)
+pub type Command =
+  | create(name: Name, chart: Chart)
+  | record(name: Name, first: ResultNumber, values: List<Value>)
 
 // Parses a connection's first line, and returns its token.
 pub fn parse_sign_in(line: [u8]) -> Text {
@@ -18,16 +20,22 @@ pub fn parse_sign_in(line: [u8]) -> Text {
 
 pub fn parse(line: [u8]) -> Request {
   text = line.utf8() else fail Rejection.unknown_command
-  match text.words().list()[..] {
+  words = text.words().list()
+  match words[..] {
     ["CHART", name, size, low, high] =>
       :command(:create(parse_name(name), parse_chart(size, low, high)))
+    ["RESULT", name, first, _, ..] =>
+      :command(:record(parse_name(name), parse_number(first), words[3..].map(parse_value)))
     ["STATUS", name] => :query(:status(parse_name(name)))
+    ["CHARTS"] => :query(:charts(none))
+    ["CHARTS", after] => :query(:charts(parse_name(after)))
+    ["BATCHES", name, ..] => :query(:batches(parse_name(name), parse_after(words[2..])))
     [word, ..] if is_command(word) => fail Rejection.bad_arguments
     else => fail Rejection.unknown_command
   }
 }
 
-fn is_command(word: Str) -> Bool { word is "CHART" | "STATUS" }
+fn is_command(word: Str) -> Bool { word is "CHART" | "RESULT" | "STATUS" | "CHARTS" | "BATCHES" }
 
 fn parse_chart(size: Str, low: Str, high: Str) -> Chart {
   count = size.parse_digits(10) else fail Rejection.bad_batch_size
@@ -38,6 +46,20 @@ fn parse_chart(size: Str, low: Str, high: Str) -> Chart {
 }
 
 fn parse_name(word: Str) -> Name { Name.of(word) else fail Rejection.bad_name }
+
+fn parse_number(word: Str) -> ResultNumber {
+  number = word.parse_digits(10) else fail Rejection.bad_number
+  ResultNumber.of(number) else fail Rejection.bad_number
+}
+
+// A listing starts after the given number, or else at its beginning.
+fn parse_after(words: [Str]) -> Int {
+  match words {
+    [] => 0
+    [word] => word.parse_digits(10) else fail Rejection.bad_number
+    else => fail Rejection.bad_arguments
+  }
+}
 
 fn parse_value(word: Str) -> Value {
   amount = Amount.read(word) else fail Rejection.bad_value

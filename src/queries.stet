@@ -1,20 +1,60 @@
 // The commands that only read.
+import ./batches { Batch }
+import ./charts { Chart }
 import ./protocol { Query }
 import ./state { State }
-import ./units { Name, show }
+import ./statistics { mean, range }
+import ./units { BatchNumber, Name, show }
+
+const page_size = 100
 
 // Returns the reply.
 pub fn run(state: State, query: Query) -> Text {
   match query {
     :status(name) => "OK {status_line(state, name)}"
+    :charts(after) => {
+      names = state.charts.all().after(after else "").limit(page_size).keys()
+      listing(names.map(name => status_line(state, name)))
+    }
+    :batches(name, after) => {
+      chart = state.chart(name)
+      rows = state.batches.all().under(name).after((name, after)).limit(page_size).to_list()
+      listing(rows.map(((key, batch)) => batch_line(chart, key.1, batch)))
+    }
   }
+}
+
+fn listing(lines: [Text]) -> Text {
+  var reply = "OK {lines.size}"
+  for line in lines { reply.add("\n{line}") }
+  reply
 }
 
 fn status_line(state: State, name: Name) -> Text {
   chart = state.chart(name)
+  complete = state.batches.count_by(it => it.complete, name)
   [
     "chart={name}",
     "batch-size={chart.batch_size}",
     "spec={show(chart.specification.low)}..{show(chart.specification.high)}",
+    "last-result={last_result(state, name, chart)}",
+    "complete-batches={complete}",
+    "incomplete-batches={state.batches.count_under(name) - complete}",
   ].join(" ")
+}
+
+// Returns the highest number that has arrived, or 0 if none has.
+fn last_result(state: State, name: Name, chart: Chart) -> Int {
+  [(key, batch)] = state.batches.all().under(name).reversed().limit(1).to_list()[..] else return 0
+  position =
+    batch.slots.find_last_where(slot => slot is not none) else panic("a stored batch has a result")
+  chart.first_result_of(key.1) + position
+}
+
+fn batch_line(chart: Chart, number: BatchNumber, batch: Batch) -> Text {
+  first = chart.first_result_of(number)
+  values = batch.slots.map(slot => slot.map(value => show(value)) else "?").join(",")
+  line = "batch={number} results={first}..{first + chart.batch_size - 1} values={values}"
+  sample = batch.sample() else return line
+  "{line} mean={show(mean(sample))} range={show(range(sample))}"
 }

@@ -7,10 +7,12 @@ pub table Rejection | explanation: Str {
   bad_arguments     | "the command takes other arguments"
   bad_name          | "a name is 1 to 100 letters, digits or - _ . / @"
   bad_value         | "a value is between -1e9 and 1e9, with at most 6 decimal places"
+  bad_number        | "a result or a batch has a number from 1 to 10^15"
   bad_batch_size    | "a batch holds 2 to 10 results"
   bad_specification | "the low end of a specification has to be below the high end"
   chart_exists      | "a chart with other settings has that name"
   no_chart          | "there's no such chart"
+  conflict          | "that result was already sent with another value"
   line_too_long     | "a line holds at most 4096 bytes"
   busy              | "the server is busy, so connect again later"
   unavailable       | "the store failed, so send the request again later"

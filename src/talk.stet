@@ -4,6 +4,7 @@ import error
 import net
 import server/listener
 import server/rules
+import server/store
 import ./access { User, Users }
 import ./commands
 import ./protocol
@@ -57,7 +58,7 @@ fn respond(user: User, line: [u8]) -> Text {
   request = protocol.parse(line)
   if not user.role.may_send(request) { fail Rejection.forbidden }
   match request {
-    :query(query) => queries.run(database.state(), query)
+    :query(query) => store.read_state(database.state(), state => queries.run(state, query))
     :command(command) =>
       database.change(rules.no_caller(), (state, _) => commands.run(edit state, command))
   }

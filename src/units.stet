@@ -7,6 +7,11 @@ pub type Amount = Decimal(6)
 // What a rig can measure.
 pub type Value = Amount where -1_000_000_000 <= it <= 1_000_000_000
 
+// Results and batches both count from 1, in each chart.
+pub const max_number = 1_000_000_000_000_000
+pub type ResultNumber = Int where 1 <= it <= max_number
+pub type BatchNumber = Int where 1 <= it <= max_number
+
 // The published control chart factors that limits.stet uses cover these sizes.
 pub type BatchSize = Int where 2 <= it <= 10
 

@@ -1,0 +1,22 @@
+// The two figures that are charted for each batch.
+import ./units { Amount, Value }
+
+pub type Spread = Amount where 0 <= it <= 2_000_000_000
+
+// The values of a complete batch.
+pub type Sample = List<Value> where 2 <= it.size <= 10
+
+// The mean is rounded to six places before it's judged, so an engineer sees just what was compared.
+pub fn mean(sample: Sample) -> Value {
+  sample.sum(value => Amount(value)).div(sample.size, :half_even)
+}
+
+pub fn range(sample: Sample) -> Spread {
+  highest = sample.max() else panic("a sample isn't empty")
+  lowest = sample.min() else panic("a sample isn't empty")
+  highest - lowest
+}
+
+expect mean([1, 2, 2]) == 1.666667
+expect mean([-0.000001, -0.000002]) == -0.000002
+expect range([3, -1_000_000_000, 1_000_000_000]) == 2_000_000_000
