@@ -6,6 +6,9 @@ pub data Specification { low: Value, high: Value } where low < high
 
 pub data Chart { batch_size: BatchSize, specification: Specification }
 
+// A stretch of batches, including both ends.
+pub data Period { first: BatchNumber, last: BatchNumber }
+
 // A result's number alone decides its batch, so the order in which results arrive doesn't matter.
 pub fn Chart.batch_of(self, number: ResultNumber) -> BatchNumber { (number - 1) / @batch_size + 1 }
 

@@ -1,11 +1,13 @@
 // The commands that write. Each one edits a draft of the State, which is discarded if the command
 // is rejected. Each is also safe to send again, for a client that lost the reply.
 import ./batches { Batch }
-import ./charts { Chart }
+import ./charts { Chart, Period }
+import ./limits { Limits, max_baseline_batches, min_baseline_batches }
 import ./protocol { Command }
+import ./queries
 import ./rejection { Rejection }
-import ./state { State }
-import ./units { Name, ResultNumber, Value }
+import ./state { Baseline, State }
+import ./units { BatchNumber, Name, ResultNumber, Value }
 
 // Returns the reply.
 pub fn run(edit state: State, command: Command) -> Text {
@@ -18,6 +20,7 @@ pub fn run(edit state: State, command: Command) -> Text {
       record(edit state, name, first, values)
       "OK"
     }
+    :approve(name, period) => "OK {queries.baseline_line(approve(edit state, name, period))}"
   }
 }
 
@@ -40,4 +43,34 @@ fn record(edit state: State, name: Name, first: ResultNumber, values: [Value]) {
     batch.record(chart.position_of(number), value)
     state.batches.put(key, batch)
   }
+}
+
+// A chart's first baseline judges its own period too, which shows whether that was stable. A later
+// one leaves every judged batch with the limits that it has.
+fn approve(edit state: State, name: Name, period: Period) -> Baseline {
+  limits = limits_of(state, name, period)
+  baseline = match state.latest_baseline(name) {
+    none => Baseline { number: 1, period, starts: period.first, limits }
+    some(latest) if latest.period == period and latest.limits == limits => return latest
+    some(latest) => Baseline {
+      number: latest.number + 1,
+      period,
+      starts: state.last_complete_batch(name) + 1,
+      limits,
+    }
+  }
+
+  state.baselines.insert((name, baseline.starts, baseline.number), baseline)
+  baseline
+}
+
+fn limits_of(state: State, name: Name, period: Period) -> Limits {
+  chart = state.chart(name)
+  length = period.last - period.first + 1
+  if not (min_baseline_batches <= length <= max_baseline_batches) { fail Rejection.bad_period }
+
+  batches = state.batches.all().from((name, period.first)).through((name, period.last)).values()
+  samples = batches.filter_map(batch => batch.sample())
+  if samples.size != length { fail Rejection.incomplete_period }
+  Limits.from_baseline(chart.batch_size, samples)
 }

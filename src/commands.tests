@@ -1,4 +1,4 @@
-import ./helpers { send, state_after }
+import ./helpers { batches_with_means, send, state_after, steady_chart }
 
 test "a chart can be created again, but not with other settings" {
   var state = State {}
@@ -39,4 +39,40 @@ test "a listing comes in pages, and keeps to its chart" {
   expect send(edit state, "BATCHES m {each(101, Int.max_value())}") == "OK 0"
   expect send(edit state, "CHARTS").starts_with("OK 2\nchart=m ")
   expect send(edit state, "CHARTS m").starts_with("OK 1\nchart=m2 ")
+}
+
+const first_baseline =
+  "baseline=1 period=1..20 starts=1 center=0 mean-limits=-3.76..3.76 range-limits=0..6.534"
+
+test "approved limits don't follow new results, and approving them again changes nothing" {
+  var state = steady_chart()
+  expect send(edit state, batches_with_means(21, List.filled(30, 3.0))).starts_with("OK")
+  expect send(edit state, "APPROVE m 1 20").starts_with("OK {first_baseline}")
+  expect send(edit state, "BASELINES m") == "OK 1\n{first_baseline}"
+}
+
+test "a second baseline starts after the last complete batch, whatever stray result came" {
+  var state = steady_chart()
+  for line in [
+    batches_with_means(21, List.filled(30, 3.0)),
+    "RESULT m 999999 0",
+    "APPROVE m 21 40",
+  ] {
+    expect send(edit state, line).starts_with("OK")
+  }
+
+  expect send(edit state, "BASELINES m") == """
+    OK 2
+    {first_baseline}
+    baseline=2 period=21..40 starts=51 center=3 mean-limits=-0.76..6.76 range-limits=0..6.534
+    """
+  expect send(edit state, "BASELINES m 1").starts_with("OK 1\nbaseline=2 ")
+}
+
+test "a baseline needs enough batches, and all of their results" {
+  var state = steady_chart()
+  expect send(edit state, "APPROVE m {each("1 19", "20 1", "1 1001")}") == "ERR bad_period"
+  expect send(edit state, "APPROVE m 2 21") == "ERR incomplete_period"
+  expect send(edit state, "RESULT m 41 0").starts_with("OK")
+  expect send(edit state, "APPROVE m 2 21") == "ERR incomplete_period"
 }

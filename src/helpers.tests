@@ -22,6 +22,22 @@ pub fn state_after(lines: [Str]) -> State {
   state
 }
 
+// Returns the request that sends a batch of two for each mean, from the batch `first` on. Each has
+// a range of 2.
+pub fn batches_with_means(first: Int, means: [F64]) -> Text {
+  "RESULT m {2 * first - 1} {means.map(mean => "{mean - 1.0} {mean + 1.0}").join(" ")}"
+}
+
+// The requests that make the chart m, and approve its first 20 batches. Its center is 0, its means
+// are expected within 3.76 of that, and its specification allows 10.
+pub fn steady_start() -> List<Text> {
+  means =
+    List.filled_by(20, i => if i == 0 or i == 19 { 0.0 } else if i % 2 == 0 { 1.0 } else { -1.0 })
+  ["CHART m 2 -10 10", batches_with_means(1, means), "APPROVE m 1 20"]
+}
+
+pub fn steady_chart() -> State { state_after(steady_start().map(line => line[..])) }
+
 fn respond(edit state: State, line: Str) -> Text {
   match protocol.parse(line) {
     :query(query) => queries.run(state, query)

@@ -1,15 +1,20 @@
 // Parses a line into a request. README.md lists the commands.
-import ./charts { Chart, Specification }
+import ./charts { Chart, Period, Specification }
 import ./rejection { Rejection }
 import ./units { Amount, BatchNumber, BatchSize, Name, ResultNumber, Value }
 
 pub type Request = query(Query) | command(Command)
 
-pub type Query = status(name: Name) | charts(after: Name?) | batches(name: Name, after: Int)
+pub type Query =
+  | status(name: Name)
+  | charts(after: Name?)
+  | batches(name: Name, after: Int)
+  | baselines(name: Name, after: Int)
 
 pub type Command =
   | create(name: Name, chart: Chart)
   | record(name: Name, first: ResultNumber, values: List<Value>)
+  | approve(name: Name, period: Period)
 
 // Parses a connection's first line, and returns its token.
 pub fn parse_sign_in(line: [u8]) -> Text {
@@ -26,16 +31,23 @@ pub fn parse(line: [u8]) -> Request {
       :command(:create(parse_name(name), parse_chart(size, low, high)))
     ["RESULT", name, first, _, ..] =>
       :command(:record(parse_name(name), parse_number(first), words[3..].map(parse_value)))
+    ["APPROVE", name, first, last] => :command(:approve(parse_name(name), Period {
+      first: parse_number(first),
+      last: parse_number(last),
+    }))
     ["STATUS", name] => :query(:status(parse_name(name)))
     ["CHARTS"] => :query(:charts(none))
     ["CHARTS", after] => :query(:charts(parse_name(after)))
     ["BATCHES", name, ..] => :query(:batches(parse_name(name), parse_after(words[2..])))
+    ["BASELINES", name, ..] => :query(:baselines(parse_name(name), parse_after(words[2..])))
     [word, ..] if is_command(word) => fail Rejection.bad_arguments
     else => fail Rejection.unknown_command
   }
 }
 
-fn is_command(word: Str) -> Bool { word is "CHART" | "RESULT" | "STATUS" | "CHARTS" | "BATCHES" }
+fn is_command(word: Str) -> Bool {
+  word is "CHART" | "RESULT" | "APPROVE" | "STATUS" | "CHARTS" | "BATCHES" | "BASELINES"
+}
 
 fn parse_chart(size: Str, low: Str, high: Str) -> Chart {
   count = size.parse_digits(10) else fail Rejection.bad_batch_size

@@ -1,8 +1,9 @@
 // The commands that only read.
 import ./batches { Batch }
 import ./charts { Chart }
+import ./limits { Limits }
 import ./protocol { Query }
-import ./state { State }
+import ./state { Baseline, State }
 import ./statistics { mean, range }
 import ./units { BatchNumber, Name, show }
 
@@ -20,6 +21,11 @@ pub fn run(state: State, query: Query) -> Text {
       chart = state.chart(name)
       rows = state.batches.all().under(name).after((name, after)).limit(page_size).to_list()
       listing(rows.map(((key, batch)) => batch_line(chart, key.1, batch)))
+    }
+    :baselines(name, after) => {
+      _ = state.chart(name)
+      later = state.baselines.all().under(name).filter(row => row.value().number > after)
+      listing(later.first_items(page_size).map(row => baseline_line(row.value())))
     }
   }
 }
@@ -40,6 +46,7 @@ fn status_line(state: State, name: Name) -> Text {
     "last-result={last_result(state, name, chart)}",
     "complete-batches={complete}",
     "incomplete-batches={state.batches.count_under(name) - complete}",
+    "baseline={state.latest_baseline(name).map(baseline => "{baseline.number}") else "none"}",
   ].join(" ")
 }
 
@@ -57,4 +64,17 @@ fn batch_line(chart: Chart, number: BatchNumber, batch: Batch) -> Text {
   line = "batch={number} results={first}..{first + chart.batch_size - 1} values={values}"
   sample = batch.sample() else return line
   "{line} mean={show(mean(sample))} range={show(range(sample))}"
+}
+
+pub fn baseline_line(baseline: Baseline) -> Text {
+  Baseline { number, period, starts, limits } = baseline
+  "baseline={number} period={period.first}..{period.last} starts={starts} {limit_fields(limits)}"
+}
+
+fn limit_fields(limits: Limits) -> Text {
+  [
+    "center={show(limits.center)}",
+    "mean-limits={show(limits.lower)}..{show(limits.upper)}",
+    "range-limits={show(limits.range_lower)}..{show(limits.range_upper)}",
+  ].join(" ")
 }

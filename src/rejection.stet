@@ -13,6 +13,9 @@ pub table Rejection | explanation: Str {
   chart_exists      | "a chart with other settings has that name"
   no_chart          | "there's no such chart"
   conflict          | "that result was already sent with another value"
+  bad_period        | "a baseline period is 20 to 1000 batches long"
+  incomplete_period | "a result in that period hasn't arrived"
+  flat_baseline     | "the results in that period vary too little to set limits"
   line_too_long     | "a line holds at most 4096 bytes"
   busy              | "the server is busy, so connect again later"
   unavailable       | "the store failed, so send the request again later"
