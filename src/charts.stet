@@ -4,6 +4,8 @@ import ./units { BatchNumber, BatchSize, ResultNumber, Value }
 // What the machine is allowed to measure. Both ends are allowed.
 pub data Specification { low: Value, high: Value } where low < high
 
+pub fn Specification.allows(self, value: Value) -> Bool { @low <= value <= @high }
+
 pub data Chart { batch_size: BatchSize, specification: Specification }
 
 // A stretch of batches, including both ends.

@@ -6,23 +6,30 @@ import ./limits { Limits, max_baseline_batches, min_baseline_batches }
 import ./protocol { Command }
 import ./queries
 import ./rejection { Rejection }
+import ./review { Tally, update_findings }
 import ./state { Baseline, State }
 import ./units { BatchNumber, Name, ResultNumber, Value }
 
+// A first baseline reviews all the batches since its start in one change, which other writers wait
+// for.
+const max_batches_to_review = 5_000
+
 // Returns the reply.
-pub fn run(edit state: State, command: Command) -> Text {
+pub fn run(edit state: State, command: Command, now: Moment) -> Text {
   match command {
     :create(name, chart) => {
       create(edit state, name, chart)
       "OK"
     }
-    :record(name, first, values) => {
-      record(edit state, name, first, values)
-      "OK"
+    :record(name, first, values) => reply(record(edit state, name, first, values, now))
+    :approve(name, period) => {
+      (baseline, tally) = approve(edit state, name, period, now)
+      "{reply(tally)} {queries.baseline_line(baseline)}"
     }
-    :approve(name, period) => "OK {queries.baseline_line(approve(edit state, name, period))}"
   }
 }
+
+fn reply(tally: Tally) -> Text { "OK raised={tally.raised}" }
 
 fn create(edit state: State, name: Name, chart: Chart) {
   if state.charts.get(name) is some(existing) {
@@ -34,24 +41,33 @@ fn create(edit state: State, name: Name, chart: Chart) {
 }
 
 // Records results that are numbered from `first` on.
-fn record(edit state: State, name: Name, first: ResultNumber, values: [Value]) {
+fn record(
+  edit state: State,
+  name: Name,
+  first: ResultNumber,
+  values: [Value],
+  now: Moment,
+) -> Tally {
   chart = state.chart(name)
+  last = ResultNumber.of(first + values.size - 1) else fail Rejection.bad_number
   for offset, value in values {
-    number = ResultNumber.of(first + offset) else fail Rejection.bad_number
+    number = first + offset
     key = (name, chart.batch_of(number))
     var batch = state.batches.get(key) else Batch(chart.batch_size)
     batch.record(chart.position_of(number), value)
     state.batches.put(key, batch)
   }
+
+  update_findings(edit state, name, chart.batch_of(first), chart.batch_of(last), now)
 }
 
 // A chart's first baseline judges its own period too, which shows whether that was stable. A later
 // one leaves every judged batch with the limits that it has.
-fn approve(edit state: State, name: Name, period: Period) -> Baseline {
+fn approve(edit state: State, name: Name, period: Period, now: Moment) -> (Baseline, Tally) {
   limits = limits_of(state, name, period)
   baseline = match state.latest_baseline(name) {
     none => Baseline { number: 1, period, starts: period.first, limits }
-    some(latest) if latest.period == period and latest.limits == limits => return latest
+    some(latest) if latest.period == period and latest.limits == limits => return (latest, Tally {})
     some(latest) => Baseline {
       number: latest.number + 1,
       period,
@@ -61,7 +77,24 @@ fn approve(edit state: State, name: Name, period: Period) -> Baseline {
   }
 
   state.baselines.insert((name, baseline.starts, baseline.number), baseline)
-  baseline
+  (baseline, review_complete_batches(edit state, name, baseline.starts, now))
+}
+
+fn review_complete_batches(
+  edit state: State,
+  name: Name,
+  first: BatchNumber,
+  now: Moment,
+) -> Tally {
+  last = state.last_complete_batch(name)
+  if last < first { return Tally {} }
+
+  backlog = state.batches.all().from((name, first)).through((name, last))
+  if backlog.limit(max_batches_to_review + 1).count() > max_batches_to_review {
+    fail Rejection.old_period
+  }
+
+  update_findings(edit state, name, first, last, now)
 }
 
 fn limits_of(state: State, name: Name, period: Period) -> Limits {

@@ -47,7 +47,7 @@ const first_baseline =
 test "approved limits don't follow new results, and approving them again changes nothing" {
   var state = steady_chart()
   expect send(edit state, batches_with_means(21, List.filled(30, 3.0))).starts_with("OK")
-  expect send(edit state, "APPROVE m 1 20").starts_with("OK {first_baseline}")
+  expect send(edit state, "APPROVE m 1 20").starts_with("OK raised=0 {first_baseline}")
   expect send(edit state, "BASELINES m") == "OK 1\n{first_baseline}"
 }
 

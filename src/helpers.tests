@@ -38,9 +38,18 @@ pub fn steady_start() -> List<Text> {
 
 pub fn steady_chart() -> State { state_after(steady_start().map(line => line[..])) }
 
+// Lists a page of m's standing findings, each as its number, trigger, verdict and results.
+pub fn standing(state: State) -> List<Text> {
+  lines = queries.run(state, :findings("m", :standing, 0)).lines().map(line => {
+    line.words().list().first_items(4).map(field => field.cut('=').1 else "").join(" ")
+  })
+
+  copy lines[1..]
+}
+
 fn respond(edit state: State, line: Str) -> Text {
   match protocol.parse(line) {
     :query(query) => queries.run(state, query)
-    :command(command) => commands.run(edit state, command)
+    :command(command) => commands.run(edit state, command, Moment.epoch())
   }
 }

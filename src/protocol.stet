@@ -1,5 +1,6 @@
 // Parses a line into a request. README.md lists the commands.
 import ./charts { Chart, Period, Specification }
+import ./findings { Filter }
 import ./rejection { Rejection }
 import ./units { Amount, BatchNumber, BatchSize, Name, ResultNumber, Value }
 
@@ -10,6 +11,7 @@ pub type Query =
   | charts(after: Name?)
   | batches(name: Name, after: Int)
   | baselines(name: Name, after: Int)
+  | findings(name: Name, filter: Filter, after: Int)
 
 pub type Command =
   | create(name: Name, chart: Chart)
@@ -40,6 +42,9 @@ pub fn parse(line: [u8]) -> Request {
     ["CHARTS", after] => :query(:charts(parse_name(after)))
     ["BATCHES", name, ..] => :query(:batches(parse_name(name), parse_after(words[2..])))
     ["BASELINES", name, ..] => :query(:baselines(parse_name(name), parse_after(words[2..])))
+    ["FINDINGS", name] => :query(:findings(parse_name(name), :standing, 0))
+    ["FINDINGS", name, filter, ..] =>
+      :query(:findings(parse_name(name), parse_filter(filter), parse_after(words[3..])))
     [word, ..] if is_command(word) => fail Rejection.bad_arguments
     else => fail Rejection.unknown_command
   }
@@ -47,6 +52,7 @@ pub fn parse(line: [u8]) -> Request {
 
 fn is_command(word: Str) -> Bool {
   word is "CHART" | "RESULT" | "APPROVE" | "STATUS" | "CHARTS" | "BATCHES" | "BASELINES"
+    | "FINDINGS"
 }
 
 fn parse_chart(size: Str, low: Str, high: Str) -> Chart {
@@ -62,6 +68,14 @@ fn parse_name(word: Str) -> Name { Name.of(word) else fail Rejection.bad_name }
 fn parse_number(word: Str) -> ResultNumber {
   number = word.parse_digits(10) else fail Rejection.bad_number
   ResultNumber.of(number) else fail Rejection.bad_number
+}
+
+fn parse_filter(word: Str) -> Filter {
+  match word {
+    "standing" => :standing
+    "out-of-spec" => :out_of_spec
+    else => fail Rejection.bad_arguments
+  }
 }
 
 // A listing starts after the given number, or else at its beginning.

@@ -1,6 +1,7 @@
 // The commands that only read.
 import ./batches { Batch }
 import ./charts { Chart }
+import ./findings { Finding }
 import ./limits { Limits }
 import ./protocol { Query }
 import ./state { Baseline, State }
@@ -27,6 +28,12 @@ pub fn run(state: State, query: Query) -> Text {
       later = state.baselines.all().under(name).filter(row => row.value().number > after)
       listing(later.first_items(page_size).map(row => baseline_line(row.value())))
     }
+    :findings(name, filter, after) => {
+      _ = state.chart(name)
+      matching = state.findings.all_with_key(it => it.listed_in, (name, filter.name))
+      rows = matching.after((name, after)).limit(page_size).to_list()
+      listing(rows.map(((key, finding)) => finding_line(key.1, finding)))
+    }
   }
 }
 
@@ -47,6 +54,8 @@ fn status_line(state: State, name: Name) -> Text {
     "complete-batches={complete}",
     "incomplete-batches={state.batches.count_under(name) - complete}",
     "baseline={state.latest_baseline(name).map(baseline => "{baseline.number}") else "none"}",
+    "standing={state.count_findings(name, :standing)}",
+    "out-of-spec={state.count_findings(name, :out_of_spec)}",
   ].join(" ")
 }
 
@@ -76,5 +85,16 @@ fn limit_fields(limits: Limits) -> Text {
     "center={show(limits.center)}",
     "mean-limits={show(limits.lower)}..{show(limits.upper)}",
     "range-limits={show(limits.range_lower)}..{show(limits.range_upper)}",
+  ].join(" ")
+}
+
+fn finding_line(number: Int, finding: Finding) -> Text {
+  measurements = finding.signal.measurements
+  [
+    "finding={number}",
+    "trigger={finding.signal.trigger.label()}",
+    "verdict={finding.verdict().label}",
+    "results={measurements.first}..{measurements.last()}",
+    "raised={finding.raised}",
   ].join(" ")
 }

@@ -3,6 +3,7 @@ import server/saved_state
 import server/store
 import ./batches { Batch }
 import ./charts { Chart, Period }
+import ./findings { Filter, Finding }
 import ./limits { Limits }
 import ./rejection { Rejection }
 import ./units { BatchNumber, Name }
@@ -24,11 +25,26 @@ pub data Baseline { number: Int, period: Period, starts: BatchNumber, limits: Li
 // A chart's baselines sort by where they start, and then by their numbers.
 pub type BaselineKey = (Name, BatchNumber, Int)
 
+// Each chart's findings count from 1.
+pub type FindingKey = (Name, Int)
+
+pub data FindingIndexes { standing_at: store.Index<BatchKey>, listed_in: store.Index<(Name, Text)> }
+
+pub FindingIndexes is store.Indexes<FindingKey, Finding> {
+  fn add_keys(edit self, key: FindingKey, finding: Finding) {
+    if finding.matches(:standing) { @standing_at.add((key.0, finding.batch)) }
+    for filter in Filter.all {
+      if finding.matches(filter) { @listed_in.add((key.0, filter.name)) }
+    }
+  }
+}
+
 // The tables that grow with each result are on disk.
 pub type State {
   pub charts: store.Table<Name, Chart> = store.Table(),
   pub batches: store.Table<BatchKey, Batch, store.OnDisk, BatchIndexes> = store.Table(),
   pub baselines: store.Table<BaselineKey, Baseline> = store.Table(),
+  pub findings: store.Table<FindingKey, Finding, store.OnDisk, FindingIndexes> = store.Table(),
 }
 
 pub State is store.Tables
@@ -63,6 +79,11 @@ pub State is saved_state.Stored {
 
 pub fn State.chart(self, name: Name) -> Chart { @charts.get(name) else fail Rejection.no_chart }
 
+// Returns the numbers of the batches in that range which have any result.
+pub fn State.batch_numbers(self, name: Name, first: Int, last: Int) -> List<BatchNumber> {
+  @batches.all().from((name, first)).through((name, last)).keys().map(key => key.1)
+}
+
 // Returns 0 if no batch is complete.
 pub fn State.last_complete_batch(self, name: Name) -> Int {
   keys = @batches.all_with_key(it => it.complete, name).reversed().limit(1).keys()
@@ -71,4 +92,26 @@ pub fn State.last_complete_batch(self, name: Name) -> Int {
 
 pub fn State.latest_baseline(self, name: Name) -> Baseline? {
   @baselines.all().under(name).reversed().limit(1).values().first()
+}
+
+// Returns the baseline that judges a batch, or none if the batch is before the first one.
+pub fn State.baseline_for(self, name: Name, batch: BatchNumber) -> Baseline? {
+  @baselines.all().under(name).through((name, batch)).reversed().limit(1).values().first()
+}
+
+// Returns those that end at this batch.
+pub fn State.standing_findings(
+  self,
+  name: Name,
+  batch: BatchNumber,
+) -> List<(FindingKey, Finding)> {
+  @findings.all_with_key(it => it.standing_at, (name, batch)).to_list()
+}
+
+pub fn State.count_findings(self, name: Name, filter: Filter) -> Int {
+  @findings.count_by(it => it.listed_in, (name, filter.name))
+}
+
+pub fn State.add_finding(edit self, name: Name, take finding: Finding) {
+  @findings.insert((name, @findings.count_under(name) + 1), finding)
 }

@@ -60,7 +60,7 @@ fn respond(user: User, line: [u8]) -> Text {
   match request {
     :query(query) => store.read_state(database.state(), state => queries.run(state, query))
     :command(command) =>
-      database.change(rules.no_caller(), (state, _) => commands.run(edit state, command))
+      database.change(rules.no_caller(), (state, tx) => commands.run(edit state, command, tx.now))
   }
 }
 

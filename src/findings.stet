@@ -1,0 +1,50 @@
+// What an engineer is told about, and how serious it is.
+import ./charts { Specification }
+import ./patterns { Measurements, Pattern }
+import ./units { BatchNumber }
+
+// A single result that's outside the specification is a finding too, even with no baseline.
+pub type Trigger = pattern(Pattern) | outside_specification
+
+pub fn Trigger.label(self) -> Text {
+  match self {
+    :pattern(pattern) => pattern.label
+    :outside_specification => "result-out-of-spec"
+  }
+}
+
+// Something that's in a chart's data now.
+pub data Signal { trigger: Trigger, measurements: Measurements }
+
+// Returns whether both are the same pattern in the same results, whatever their values.
+pub fn Signal.is_same_as(self, other: Signal) -> Bool {
+  @trigger == other.trigger and @measurements.first == other.measurements.first
+}
+
+pub table Verdict | label: Str {
+  unusual         | "unusual"
+  out_of_spec     | "out-of-spec"
+}
+
+// A signal that has been reported. `batch` is where it ends.
+pub data Finding {
+  signal: Signal,
+  batch: BatchNumber,
+  specification: Specification,
+  raised: Moment,
+}
+
+pub fn Finding.verdict(self) -> Verdict {
+  is_within = @signal.measurements.values.all(value => @specification.allows(value))
+  if is_within { :unusual } else { :out_of_spec }
+}
+
+// The lists of findings that an engineer can ask for.
+pub type Filter = standing | out_of_spec
+
+pub fn Finding.matches(self, filter: Filter) -> Bool {
+  match filter {
+    :standing => true
+    :out_of_spec => @verdict() is :out_of_spec
+  }
+}

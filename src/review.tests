@@ -1,0 +1,67 @@
+import ./helpers { batches_with_means, send, standing, state_after, steady_chart, steady_start }
+
+test "a steady machine has no findings" {
+  var state = steady_chart()
+  expect send(edit state, batches_with_means(21, [3.76, -3.76, 1.0, -1.0])) == "OK raised=0"
+  expect standing(state) == []
+}
+
+test "a sudden shift is unusual, unless one of its results is outside the specification" {
+  var state = steady_chart()
+  expect send(edit state, "RESULT m 41 8 10") == "OK raised=1"
+  expect send(edit state, "RESULT m 43 -10.5 -8") == "OK raised=2"
+  expect standing(state) == [
+    "1 mean-above-limit unusual 41..42",
+    "2 result-out-of-spec out-of-spec 43..43",
+    "3 mean-below-limit out-of-spec 43..44",
+  ]
+  expect send(edit state, "FINDINGS m out-of-spec 2").starts_with("OK 1\nfinding=3 ")
+  expect send(edit state, "STATUS m").ends_with(" standing=3 out-of-spec=2")
+}
+
+test "a result outside the specification is reported with no baseline and no complete batch" {
+  state = state_after(["CHART m 5 -1 1", "RESULT m 7 1.000001"])
+  expect standing(state) == ["1 result-out-of-spec out-of-spec 7..7"]
+}
+
+test "slow drift inside the limits is caught, and each further batch is a finding" {
+  var state = steady_chart()
+  expect send(edit state, batches_with_means(21, List.filled(8, 0.5))) == "OK raised=0"
+  expect send(edit state, batches_with_means(29, [0.5, 0.5])) == "OK raised=2"
+  expect standing(state)
+    == ["1 run-above-center unusual 41..58", "2 run-above-center unusual 43..60"]
+}
+
+test "a late result completes a trend, and sending it again raises nothing" {
+  var state = steady_chart()
+  expect send(edit state, batches_with_means(22, [1.0, 1.5, 2.0, 2.5])) == "OK raised=0"
+  expect send(edit state, batches_with_means(21, [0.5])) == "OK raised=1"
+  expect send(edit state, batches_with_means(21, [0.5])) == "OK raised=0"
+  expect standing(state) == ["1 trend-up unusual 39..50"]
+}
+
+test "the first baseline judges what arrived before it was approved" {
+  start = steady_start()
+  var state = state_after([start[0], start[1], batches_with_means(500, [5.0])])
+  expect send(edit state, "APPROVE m 1 20").starts_with("OK raised=1 baseline=1 ")
+  expect standing(state) == ["1 mean-above-limit unusual 999..1000"]
+}
+
+test "the first baseline can't begin further back than one change can review" {
+  start = steady_start()
+  var state = state_after([start[0], start[1]])
+  expect send(edit state, batches_with_means(21, List.filled(4_981, 0.0))) == "OK raised=0"
+  expect send(edit state, "APPROVE m 1 20") == "ERR old_period"
+  expect send(edit state, "APPROVE m 2 21").starts_with("OK")
+}
+
+test "a new baseline clears no finding, and a late batch still meets the old limits" {
+  var state = steady_chart()
+  expect send(edit state, batches_with_means(22, List.filled(20, 5.0))) == "OK raised=32"
+  before = standing(state)
+  expect send(edit state, "APPROVE m 22 41").starts_with("OK raised=0 ")
+  expect send(edit state, batches_with_means(42, [5.0])) == "OK raised=0"
+  expect standing(state) == before
+
+  expect send(edit state, batches_with_means(21, [5.0])) == "OK raised=2"
+}
