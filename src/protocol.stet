@@ -12,6 +12,7 @@ pub type Query =
   | batches(name: Name, after: Int)
   | baselines(name: Name, after: Int)
   | findings(name: Name, filter: Filter, after: Int)
+  | finding(name: Name, number: Int)
 
 pub type Command =
   | create(name: Name, chart: Chart)
@@ -45,6 +46,7 @@ pub fn parse(line: [u8]) -> Request {
     ["FINDINGS", name] => :query(:findings(parse_name(name), :standing, 0))
     ["FINDINGS", name, filter, ..] =>
       :query(:findings(parse_name(name), parse_filter(filter), parse_after(words[3..])))
+    ["FINDING", name, number] => :query(:finding(parse_name(name), parse_number(number)))
     [word, ..] if is_command(word) => fail Rejection.bad_arguments
     else => fail Rejection.unknown_command
   }
@@ -52,7 +54,7 @@ pub fn parse(line: [u8]) -> Request {
 
 fn is_command(word: Str) -> Bool {
   word is "CHART" | "RESULT" | "APPROVE" | "STATUS" | "CHARTS" | "BATCHES" | "BASELINES"
-    | "FINDINGS"
+    | "FINDINGS" | "FINDING"
 }
 
 fn parse_chart(size: Str, low: Str, high: Str) -> Chart {

@@ -3,9 +3,11 @@ import ./batches { Batch }
 import ./charts { Chart }
 import ./findings { Finding }
 import ./limits { Limits }
+import ./patterns { Measurements }
 import ./protocol { Query }
+import ./rejection { Rejection }
 import ./state { Baseline, State }
-import ./statistics { mean, range }
+import ./statistics { Sample, mean, range }
 import ./units { BatchNumber, Name, show }
 
 const page_size = 100
@@ -34,6 +36,7 @@ pub fn run(state: State, query: Query) -> Text {
       rows = matching.after((name, after)).limit(page_size).to_list()
       listing(rows.map(((key, finding)) => finding_line(key.1, finding)))
     }
+    :finding(name, number) => listing(finding_in_full(state, name, number))
   }
 }
 
@@ -72,8 +75,10 @@ fn batch_line(chart: Chart, number: BatchNumber, batch: Batch) -> Text {
   values = batch.slots.map(slot => slot.map(value => show(value)) else "?").join(",")
   line = "batch={number} results={first}..{first + chart.batch_size - 1} values={values}"
   sample = batch.sample() else return line
-  "{line} mean={show(mean(sample))} range={show(range(sample))}"
+  "{line} {sample_fields(sample)}"
 }
+
+fn sample_fields(sample: Sample) -> Text { "mean={show(mean(sample))} range={show(range(sample))}" }
 
 pub fn baseline_line(baseline: Baseline) -> Text {
   Baseline { number, period, starts, limits } = baseline
@@ -97,4 +102,30 @@ fn finding_line(number: Int, finding: Finding) -> Text {
     "results={measurements.first}..{measurements.last()}",
     "raised={finding.raised}",
   ].join(" ")
+}
+
+// Lists each of a finding's batches with the limits that it was judged by, and then its results.
+fn finding_in_full(state: State, name: Name, number: Int) -> List<Text> {
+  chart = state.chart(name)
+  finding = state.findings.get((name, number)) else fail Rejection.no_finding
+  Measurements { first, values } = finding.signal.measurements
+
+  var lines: List<Text> = [finding_line(number, finding)]
+  for offset, value in values {
+    result_number = first + offset
+    if finding.signal.trigger is :pattern(_) and chart.position_of(result_number) == 0 {
+      sample = copy values[offset..offset + chart.batch_size]
+      lines.push(point_line(state, name, chart.batch_of(result_number), sample))
+    }
+
+    side = if finding.specification.allows(value) { "within" } else { "outside" }
+    lines.push("result={result_number} value={show(value)} spec={side}")
+  }
+
+  lines
+}
+
+fn point_line(state: State, name: Name, batch: BatchNumber, sample: Sample) -> Text {
+  baseline = state.baseline_for(name, batch) else panic("a pattern's batches have a baseline")
+  "batch={batch} {sample_fields(sample)} baseline={baseline.number} {limit_fields(baseline.limits)}"
 }

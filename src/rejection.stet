@@ -12,6 +12,7 @@ pub table Rejection | explanation: Str {
   bad_specification | "the low end of a specification has to be below the high end"
   chart_exists      | "a chart with other settings has that name"
   no_chart          | "there's no such chart"
+  no_finding        | "the chart has no such finding"
   conflict          | "that result was already sent with another value"
   bad_period        | "a baseline period is 20 to 1000 batches long"
   incomplete_period | "a result in that period hasn't arrived"

@@ -1,0 +1,37 @@
+import ./helpers { batches_with_means, send, steady_chart }
+
+test "a finding is read with its points, its limits and the results that are out of spec" {
+  var state = steady_chart()
+  expect send(edit state, "RESULT m 41 8 10.5").starts_with("OK")
+  expect send(edit state, "FINDING m 1") == """
+    OK 2
+    finding=1 trigger=result-out-of-spec verdict=out-of-spec results=42..42 raised=1970-01-01T00:00:00.000Z
+    result=42 value=10.5 spec=outside
+    """
+  expect send(edit state, "FINDING m 2") == """
+    OK 4
+    finding=2 trigger=mean-above-limit verdict=out-of-spec results=41..42 raised=1970-01-01T00:00:00.000Z
+    batch=21 mean=9.25 range=2.5 baseline=1 center=0 mean-limits=-3.76..3.76 range-limits=0..6.534
+    result=41 value=8 spec=within
+    result=42 value=10.5 spec=outside
+    """
+  expect send(edit state, "FINDING m 3") == "ERR no_finding"
+}
+
+test "a trend that crosses into a new baseline shows each batch with its own limits" {
+  var state = steady_chart()
+  for line in [
+    batches_with_means(21, [0.5, 1.0]),
+    "APPROVE m 2 21",
+    batches_with_means(23, [1.5, 2.0, 2.5]),
+  ] {
+    expect send(edit state, line).starts_with("OK")
+  }
+
+  batches = send(edit state, "FINDING m 1")
+    .lines()
+    .filter(line => line.starts_with("batch="))
+    .map(line => "{line}")
+  expect batches.map(line => line.contains(" baseline=2 "))
+    == [false, false, false, true, true, true]
+}
