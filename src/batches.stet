@@ -4,8 +4,11 @@ import ./rejection { Rejection }
 import ./statistics { Sample }
 import ./units { BatchSize, Value }
 
+// What the rig sent is kept, so that a rig which sends it again doesn't undo a correction.
+pub data Reading { sent: Value, value: Value }
+
 // A batch has a slot for each of its results, which is empty until that result arrives.
-pub type Batch { pub readonly slots: List<Value?> } where 2 <= slots.size <= 10
+pub type Batch { pub readonly slots: List<Reading?> } where 2 <= slots.size <= 10
 
 pub Batch is store.Row
 
@@ -15,7 +18,7 @@ pub fn Batch.is_complete(self) -> Bool { @slots.all(slot => slot is not none) }
 
 // Returns none until every result has arrived.
 pub fn Batch.sample(self) -> Sample? {
-  if @is_complete() { @slots.filter_map(slot => slot) } else { none }
+  if @is_complete() { @slots.filter_map(slot => slot?.value) } else { none }
 }
 
 // Fills an empty slot. A result that's sent again changes nothing.
@@ -23,12 +26,29 @@ pub fn Batch.record(edit self, position: Size, value: Value) {
   require position < @slots.size
 
   match @slots[position] {
-    none => @slots[position] = value
-    some(earlier) => if earlier != value { fail Rejection.conflict }
+    none => @slots[position] = Reading { sent: value, value }
+    some(earlier) => if earlier.sent != value { fail Rejection.conflict }
   }
 }
 
-pub fn Batch.keeps_results_of(self, earlier: Batch) -> Bool {
-  @slots.size == earlier.slots.size
-    and every i in 0..@slots.size { earlier.slots[i] is none or @slots[i] == earlier.slots[i] }
+// Returns false if the result has the new value already. Naming the old value keeps an engineer
+// from correcting the wrong result, or overwriting a colleague's correction.
+pub fn Batch.correct(edit self, position: Size, from: Value, to: Value) -> Bool {
+  require position < @slots.size
+
+  reading = @slots[position] else fail Rejection.no_result
+  if reading.value == to { return false }
+  if reading.value != from { fail Rejection.stale_value }
+  @slots[position] = Reading { ..reading, value: to }
+  true
+}
+
+// Returns whether every result of an earlier version is still here, and the same in one respect.
+pub fn Batch.keeps(self, earlier: Batch, part: fn(Reading) -> Value) -> Bool {
+  if @slots.size != earlier.slots.size { return false }
+  for position, slot in earlier.slots {
+    if slot is not none and @slots[position].map(part) != slot.map(part) { return false }
+  }
+
+  true
 }

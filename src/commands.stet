@@ -2,6 +2,7 @@
 // is rejected. Each is also safe to send again, for a client that lost the reply.
 import ./batches { Batch }
 import ./charts { Chart, Period }
+import ./history { Correction, Entry, Stamp }
 import ./limits { Limits, max_baseline_batches, min_baseline_batches }
 import ./protocol { Command }
 import ./queries
@@ -15,29 +16,31 @@ import ./units { BatchNumber, Name, ResultNumber, Value }
 const max_batches_to_review = 5_000
 
 // Returns the reply.
-pub fn run(edit state: State, command: Command, now: Moment) -> Text {
+pub fn run(edit state: State, command: Command, stamp: Stamp) -> Text {
   match command {
     :create(name, chart) => {
-      create(edit state, name, chart)
+      create(edit state, name, chart, stamp)
       "OK"
     }
-    :record(name, first, values) => reply(record(edit state, name, first, values, now))
+    :record(name, first, values) => reply(record(edit state, name, first, values, stamp.at))
     :approve(name, period) => {
-      (baseline, tally) = approve(edit state, name, period, now)
+      (baseline, tally) = approve(edit state, name, period, stamp)
       "{reply(tally)} {queries.baseline_line(baseline)}"
     }
+    :correct(name, correction) => reply(correct(edit state, name, correction, stamp))
   }
 }
 
-fn reply(tally: Tally) -> Text { "OK raised={tally.raised}" }
+fn reply(tally: Tally) -> Text { "OK raised={tally.raised} withdrawn={tally.withdrawn}" }
 
-fn create(edit state: State, name: Name, chart: Chart) {
+fn create(edit state: State, name: Name, chart: Chart, stamp: Stamp) {
   if state.charts.get(name) is some(existing) {
     if existing != chart { fail Rejection.chart_exists }
     return
   }
 
   state.charts.insert(name, chart)
+  _ = state.add_entry(name, Entry { stamp, event: :created })
 }
 
 // Records results that are numbered from `first` on.
@@ -61,9 +64,21 @@ fn record(
   update_findings(edit state, name, chart.batch_of(first), chart.batch_of(last), now)
 }
 
+fn correct(edit state: State, name: Name, correction: Correction, stamp: Stamp) -> Tally {
+  chart = state.chart(name)
+  number = chart.batch_of(correction.result_number)
+  var batch = state.batches.get((name, number)) else fail Rejection.no_result
+  position = chart.position_of(correction.result_number)
+  if not batch.correct(position, correction.from, correction.to) { return Tally {} }
+
+  state.batches.put((name, number), batch)
+  entry = state.add_entry(name, Entry { stamp, event: :corrected(correction) })
+  update_findings(edit state, name, number, number, stamp.at, cause: entry)
+}
+
 // A chart's first baseline judges its own period too, which shows whether that was stable. A later
 // one leaves every judged batch with the limits that it has.
-fn approve(edit state: State, name: Name, period: Period, now: Moment) -> (Baseline, Tally) {
+fn approve(edit state: State, name: Name, period: Period, stamp: Stamp) -> (Baseline, Tally) {
   limits = limits_of(state, name, period)
   baseline = match state.latest_baseline(name) {
     none => Baseline { number: 1, period, starts: period.first, limits }
@@ -77,7 +92,8 @@ fn approve(edit state: State, name: Name, period: Period, now: Moment) -> (Basel
   }
 
   state.baselines.insert((name, baseline.starts, baseline.number), baseline)
-  (baseline, review_complete_batches(edit state, name, baseline.starts, now))
+  _ = state.add_entry(name, Entry { stamp, event: :approved(baseline.number) })
+  (baseline, review_complete_batches(edit state, name, baseline.starts, stamp.at))
 }
 
 fn review_complete_batches(

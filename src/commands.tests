@@ -47,7 +47,7 @@ const first_baseline =
 test "approved limits don't follow new results, and approving them again changes nothing" {
   var state = steady_chart()
   expect send(edit state, batches_with_means(21, List.filled(30, 3.0))).starts_with("OK")
-  expect send(edit state, "APPROVE m 1 20").starts_with("OK raised=0 {first_baseline}")
+  expect send(edit state, "APPROVE m 1 20").starts_with("OK raised=0 withdrawn=0 {first_baseline}")
   expect send(edit state, "BASELINES m") == "OK 1\n{first_baseline}"
 }
 
@@ -75,4 +75,28 @@ test "a baseline needs enough batches, and all of their results" {
   expect send(edit state, "APPROVE m 2 21") == "ERR incomplete_period"
   expect send(edit state, "RESULT m 41 0").starts_with("OK")
   expect send(edit state, "APPROVE m 2 21") == "ERR incomplete_period"
+}
+
+test "a correction inside the baseline period doesn't move the limits" {
+  var state = steady_chart()
+  expect send(edit state, "CORRECT m 1 -1 -5 typo").starts_with("OK")
+  expect send(edit state, "BASELINES m") == "OK 1\n{first_baseline}"
+}
+
+test "a correction is recorded once, and a rig that sends its result again doesn't undo it" {
+  correction = "CORRECT m 1 5 6 typo"
+  var state =
+    state_after(["CHART m 2 -9 9", "RESULT m 1 5", correction, correction, "RESULT m 1 5"])
+  expect send(edit state, "BATCHES m").ends_with("values=6,?")
+  expect send(edit state, "HISTORY m") == """
+    OK 2
+    entry=1 at=1970-01-01T00:00:00.000Z by=ann event=created
+    entry=2 at=1970-01-01T00:00:00.000Z by=ann event=corrected result=1 from=5 to=6 note=typo
+    """
+}
+
+test "a correction has to name a result that has arrived, and its present value" {
+  var state = state_after(["CHART m 2 -9 9", "RESULT m 1 5"])
+  expect send(edit state, "CORRECT m {each(2, 3)} 5 6 typo") == "ERR no_result"
+  expect send(edit state, "CORRECT m 1 4 6 typo") == "ERR stale_value"
 }

@@ -26,12 +26,15 @@ pub table Verdict | label: Str {
   out_of_spec     | "out-of-spec"
 }
 
-// A signal that has been reported. `batch` is where it ends.
+// A signal that has been reported. `batch` is where it ends. While it stands, its values follow any
+// correction. Once it's withdrawn, it keeps those that it last had, and `withdrawn_by` is the
+// number of the entry in the chart's history that broke it.
 pub data Finding {
   signal: Signal,
   batch: BatchNumber,
   specification: Specification,
   raised: Moment,
+  withdrawn_by: Int? = none,
 }
 
 pub fn Finding.verdict(self) -> Verdict {
@@ -40,11 +43,12 @@ pub fn Finding.verdict(self) -> Verdict {
 }
 
 // The lists of findings that an engineer can ask for.
-pub type Filter = standing | out_of_spec
+pub type Filter = standing | out_of_spec | withdrawn
 
 pub fn Finding.matches(self, filter: Filter) -> Bool {
   match filter {
-    :standing => true
-    :out_of_spec => @verdict() is :out_of_spec
+    :standing => @withdrawn_by is none
+    :out_of_spec => @withdrawn_by is none and @verdict() is :out_of_spec
+    :withdrawn => @withdrawn_by is not none
   }
 }

@@ -1,6 +1,7 @@
 // Runs requests on a plain State, with no network and no disk.
 import server/saved_state
 import ./commands
+import ./history { Stamp }
 import ./protocol
 import ./queries
 import ./state { State }
@@ -50,6 +51,6 @@ pub fn standing(state: State) -> List<Text> {
 fn respond(edit state: State, line: Str) -> Text {
   match protocol.parse(line) {
     :query(query) => queries.run(state, query)
-    :command(command) => commands.run(edit state, command, Moment.epoch())
+    :command(command) => commands.run(edit state, command, Stamp { by: "ann", at: Moment.epoch() })
   }
 }

@@ -1,8 +1,9 @@
 // Parses a line into a request. README.md lists the commands.
 import ./charts { Chart, Period, Specification }
 import ./findings { Filter }
+import ./history { Correction }
 import ./rejection { Rejection }
-import ./units { Amount, BatchNumber, BatchSize, Name, ResultNumber, Value }
+import ./units { Amount, BatchNumber, BatchSize, Name, Note, ResultNumber, Value }
 
 pub type Request = query(Query) | command(Command)
 
@@ -13,11 +14,13 @@ pub type Query =
   | baselines(name: Name, after: Int)
   | findings(name: Name, filter: Filter, after: Int)
   | finding(name: Name, number: Int)
+  | history(name: Name, after: Int)
 
 pub type Command =
   | create(name: Name, chart: Chart)
   | record(name: Name, first: ResultNumber, values: List<Value>)
   | approve(name: Name, period: Period)
+  | correct(name: Name, correction: Correction)
 
 // Parses a connection's first line, and returns its token.
 pub fn parse_sign_in(line: [u8]) -> Text {
@@ -38,6 +41,12 @@ pub fn parse(line: [u8]) -> Request {
       first: parse_number(first),
       last: parse_number(last),
     }))
+    ["CORRECT", name, number, from, to, _, ..] => :command(:correct(parse_name(name), Correction {
+      result_number: parse_number(number),
+      from: parse_value(from),
+      to: parse_value(to),
+      reason: parse_note(words[5..]),
+    }))
     ["STATUS", name] => :query(:status(parse_name(name)))
     ["CHARTS"] => :query(:charts(none))
     ["CHARTS", after] => :query(:charts(parse_name(after)))
@@ -47,14 +56,15 @@ pub fn parse(line: [u8]) -> Request {
     ["FINDINGS", name, filter, ..] =>
       :query(:findings(parse_name(name), parse_filter(filter), parse_after(words[3..])))
     ["FINDING", name, number] => :query(:finding(parse_name(name), parse_number(number)))
+    ["HISTORY", name, ..] => :query(:history(parse_name(name), parse_after(words[2..])))
     [word, ..] if is_command(word) => fail Rejection.bad_arguments
     else => fail Rejection.unknown_command
   }
 }
 
 fn is_command(word: Str) -> Bool {
-  word is "CHART" | "RESULT" | "APPROVE" | "STATUS" | "CHARTS" | "BATCHES" | "BASELINES"
-    | "FINDINGS" | "FINDING"
+  word is "CHART" | "RESULT" | "APPROVE" | "CORRECT" | "STATUS" | "CHARTS" | "BATCHES" | "BASELINES"
+    | "FINDINGS" | "FINDING" | "HISTORY"
 }
 
 fn parse_chart(size: Str, low: Str, high: Str) -> Chart {
@@ -72,10 +82,13 @@ fn parse_number(word: Str) -> ResultNumber {
   ResultNumber.of(number) else fail Rejection.bad_number
 }
 
+fn parse_note(words: [Str]) -> Note { Note.of(words.join(" ")) else fail Rejection.bad_note }
+
 fn parse_filter(word: Str) -> Filter {
   match word {
     "standing" => :standing
     "out-of-spec" => :out_of_spec
+    "withdrawn" => :withdrawn
     else => fail Rejection.bad_arguments
   }
 }

@@ -1,8 +1,11 @@
 test "a malformed request is told why" {
   expect parse(each("", "HELLO", "status a")) fails :unknown_command
-  expect parse(each("CHART a 2 0", "STATUS", "STATUS a b", "RESULT a 1")) fails :bad_arguments
+  expect parse(
+    each("CHART a 2 0", "STATUS", "STATUS a b", "RESULT a 1", "CORRECT a 1 2 3")
+  ) fails :bad_arguments
   expect parse("STATUS {each("é", "a=b", "a".repeat(101))}") fails :bad_name
   expect parse("RESULT a {each("0", "-1", "1.5", "1000000000000001")} 1") fails :bad_number
+  expect parse("CORRECT a 1 2 3 {each("\u{1b}[2J", "\u{202e}")}") fails :bad_note
   expect parse("CHART a {each("1", "11", "x")} 0 1") fails :bad_batch_size
   expect parse("CHART a 2 0 {each("NaN", "1000000001", "0.0000001", "1,5")}") fails :bad_value
   expect parse("CHART a 2 1 {each("1", "0")}") fails :bad_specification

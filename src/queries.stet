@@ -2,6 +2,7 @@
 import ./batches { Batch }
 import ./charts { Chart }
 import ./findings { Finding }
+import ./history { Correction, Entry }
 import ./limits { Limits }
 import ./patterns { Measurements }
 import ./protocol { Query }
@@ -37,6 +38,11 @@ pub fn run(state: State, query: Query) -> Text {
       listing(rows.map(((key, finding)) => finding_line(key.1, finding)))
     }
     :finding(name, number) => listing(finding_in_full(state, name, number))
+    :history(name, after) => {
+      _ = state.chart(name)
+      rows = state.history.all().under(name).after((name, after)).limit(page_size).to_list()
+      listing(rows.map(((key, entry)) => entry_line(key.1, entry)))
+    }
   }
 }
 
@@ -72,7 +78,7 @@ fn last_result(state: State, name: Name, chart: Chart) -> Int {
 
 fn batch_line(chart: Chart, number: BatchNumber, batch: Batch) -> Text {
   first = chart.first_result_of(number)
-  values = batch.slots.map(slot => slot.map(value => show(value)) else "?").join(",")
+  values = batch.slots.map(slot => slot.map(reading => show(reading.value)) else "?").join(",")
   line = "batch={number} results={first}..{first + chart.batch_size - 1} values={values}"
   sample = batch.sample() else return line
   "{line} {sample_fields(sample)}"
@@ -101,10 +107,12 @@ fn finding_line(number: Int, finding: Finding) -> Text {
     "verdict={finding.verdict().label}",
     "results={measurements.first}..{measurements.last()}",
     "raised={finding.raised}",
+    "status={if finding.matches(:standing) { "standing" } else { "withdrawn" }}",
   ].join(" ")
 }
 
 // Lists each of a finding's batches with the limits that it was judged by, and then its results.
+// What withdrew it comes last.
 fn finding_in_full(state: State, name: Name, number: Int) -> List<Text> {
   chart = state.chart(name)
   finding = state.findings.get((name, number)) else fail Rejection.no_finding
@@ -122,10 +130,27 @@ fn finding_in_full(state: State, name: Name, number: Int) -> List<Text> {
     lines.push("result={result_number} value={show(value)} spec={side}")
   }
 
+  if finding.withdrawn_by is some(cause) {
+    entry = state.history.get((name, cause)) else panic("entries are never removed")
+    lines.push(entry_line(cause, entry))
+  }
+
   lines
 }
 
 fn point_line(state: State, name: Name, batch: BatchNumber, sample: Sample) -> Text {
   baseline = state.baseline_for(name, batch) else panic("a pattern's batches have a baseline")
   "batch={batch} {sample_fields(sample)} baseline={baseline.number} {limit_fields(baseline.limits)}"
+}
+
+// A note runs to the end of its line.
+fn entry_line(number: Int, entry: Entry) -> Text {
+  event = match entry.event {
+    :created => "created"
+    :approved(baseline) => "approved baseline={baseline}"
+    :corrected(Correction { result_number, from, to, reason }) =>
+      "corrected result={result_number} from={show(from)} to={show(to)} note={reason}"
+  }
+
+  "entry={number} at={entry.stamp.at} by={entry.stamp.by} event={event}"
 }

@@ -5,12 +5,12 @@ test "a finding is read with its points, its limits and the results that are out
   expect send(edit state, "RESULT m 41 8 10.5").starts_with("OK")
   expect send(edit state, "FINDING m 1") == """
     OK 2
-    finding=1 trigger=result-out-of-spec verdict=out-of-spec results=42..42 raised=1970-01-01T00:00:00.000Z
+    finding=1 trigger=result-out-of-spec verdict=out-of-spec results=42..42 raised=1970-01-01T00:00:00.000Z status=standing
     result=42 value=10.5 spec=outside
     """
   expect send(edit state, "FINDING m 2") == """
     OK 4
-    finding=2 trigger=mean-above-limit verdict=out-of-spec results=41..42 raised=1970-01-01T00:00:00.000Z
+    finding=2 trigger=mean-above-limit verdict=out-of-spec results=41..42 raised=1970-01-01T00:00:00.000Z status=standing
     batch=21 mean=9.25 range=2.5 baseline=1 center=0 mean-limits=-3.76..3.76 range-limits=0..6.534
     result=41 value=8 spec=within
     result=42 value=10.5 spec=outside

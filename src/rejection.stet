@@ -8,12 +8,15 @@ pub table Rejection | explanation: Str {
   bad_name          | "a name is 1 to 100 letters, digits or - _ . / @"
   bad_value         | "a value is between -1e9 and 1e9, with at most 6 decimal places"
   bad_number        | "a result or a batch has a number from 1 to 10^15"
+  bad_note          | "a note can't hold control characters"
   bad_batch_size    | "a batch holds 2 to 10 results"
   bad_specification | "the low end of a specification has to be below the high end"
   chart_exists      | "a chart with other settings has that name"
   no_chart          | "there's no such chart"
+  no_result         | "that result hasn't arrived"
   no_finding        | "the chart has no such finding"
   conflict          | "that result was already sent with another value"
+  stale_value       | "that result doesn't have the value that you're correcting"
   bad_period        | "a baseline period is 20 to 1000 batches long"
   incomplete_period | "a result in that period hasn't arrived"
   flat_baseline     | "the results in that period vary too little to set limits"

@@ -7,21 +7,38 @@ import ./state { State }
 import ./units { BatchNumber, Name }
 
 // What a request did to the findings.
-pub data Tally { raised: Size = 0 }
+pub data Tally { raised: Size = 0, withdrawn: Size = 0 }
 
-// Call this after anything about the batches from `first` through `last` has changed.
+// Call this after anything about the batches from `first` through `last` has changed. `cause` is
+// the entry in the history that did it. New results and baselines only add to what's on a chart, so
+// they need none.
 pub fn update_findings(
   edit state: State,
   name: Name,
   first: BatchNumber,
   last: BatchNumber,
   now: Moment,
+  cause: Int? = none,
 ) -> Tally {
   chart = state.chart(name)
   var tally = Tally {}
   for batch in state.batch_numbers(name, first, last + longest_pattern - 1) {
     standing = state.standing_findings(name, batch)
-    for signal in signals_ending_at(state, name, chart, batch) {
+    signals = signals_ending_at(state, name, chart, batch)
+    for (key, finding) in standing {
+      match signals.first_where(signal => signal.is_same_as(finding.signal)) {
+        some(signal) => if signal != finding.signal {
+          state.findings.put(key, Finding { ..finding, signal })
+        }
+        none => {
+          entry = cause else panic("adding to a chart breaks no pattern")
+          state.findings.put(key, Finding { ..finding, withdrawn_by: entry })
+          tally.withdrawn += 1
+        }
+      }
+    }
+
+    for signal in signals {
       if standing.any(((_, finding)) => finding.signal.is_same_as(signal)) { continue }
       state.add_finding(name, Finding {
         signal,
@@ -57,7 +74,7 @@ fn results_outside_specification(
   batch = state.batches.get((name, number)) else panic("only stored batches are reviewed")
   var signals = List<Signal>()
   for position, slot in batch.slots {
-    value = slot else continue
+    value = slot?.value else continue
     if chart.specification.allows(value) { continue }
     measurements = Measurements { first: chart.first_result_of(number) + position, values: [value] }
     signals.push(Signal { trigger: :outside_specification, measurements })

@@ -2,14 +2,15 @@ import ./helpers { batches_with_means, send, standing, state_after, steady_chart
 
 test "a steady machine has no findings" {
   var state = steady_chart()
-  expect send(edit state, batches_with_means(21, [3.76, -3.76, 1.0, -1.0])) == "OK raised=0"
+  expect send(edit state, batches_with_means(21, [3.76, -3.76, 1.0, -1.0]))
+    == "OK raised=0 withdrawn=0"
   expect standing(state) == []
 }
 
 test "a sudden shift is unusual, unless one of its results is outside the specification" {
   var state = steady_chart()
-  expect send(edit state, "RESULT m 41 8 10") == "OK raised=1"
-  expect send(edit state, "RESULT m 43 -10.5 -8") == "OK raised=2"
+  expect send(edit state, "RESULT m 41 8 10") == "OK raised=1 withdrawn=0"
+  expect send(edit state, "RESULT m 43 -10.5 -8") == "OK raised=2 withdrawn=0"
   expect standing(state) == [
     "1 mean-above-limit unusual 41..42",
     "2 result-out-of-spec out-of-spec 43..43",
@@ -26,42 +27,73 @@ test "a result outside the specification is reported with no baseline and no com
 
 test "slow drift inside the limits is caught, and each further batch is a finding" {
   var state = steady_chart()
-  expect send(edit state, batches_with_means(21, List.filled(8, 0.5))) == "OK raised=0"
-  expect send(edit state, batches_with_means(29, [0.5, 0.5])) == "OK raised=2"
+  expect send(edit state, batches_with_means(21, List.filled(8, 0.5))) == "OK raised=0 withdrawn=0"
+  expect send(edit state, batches_with_means(29, [0.5, 0.5])) == "OK raised=2 withdrawn=0"
   expect standing(state)
     == ["1 run-above-center unusual 41..58", "2 run-above-center unusual 43..60"]
 }
 
 test "a late result completes a trend, and sending it again raises nothing" {
   var state = steady_chart()
-  expect send(edit state, batches_with_means(22, [1.0, 1.5, 2.0, 2.5])) == "OK raised=0"
-  expect send(edit state, batches_with_means(21, [0.5])) == "OK raised=1"
-  expect send(edit state, batches_with_means(21, [0.5])) == "OK raised=0"
+  expect send(edit state, batches_with_means(22, [1.0, 1.5, 2.0, 2.5])) == "OK raised=0 withdrawn=0"
+  expect send(edit state, batches_with_means(21, [0.5])) == "OK raised=1 withdrawn=0"
+  expect send(edit state, batches_with_means(21, [0.5])) == "OK raised=0 withdrawn=0"
   expect standing(state) == ["1 trend-up unusual 39..50"]
 }
 
 test "the first baseline judges what arrived before it was approved" {
   start = steady_start()
   var state = state_after([start[0], start[1], batches_with_means(500, [5.0])])
-  expect send(edit state, "APPROVE m 1 20").starts_with("OK raised=1 baseline=1 ")
+  expect send(edit state, "APPROVE m 1 20").starts_with("OK raised=1 withdrawn=0 baseline=1 ")
   expect standing(state) == ["1 mean-above-limit unusual 999..1000"]
 }
 
 test "the first baseline can't begin further back than one change can review" {
   start = steady_start()
   var state = state_after([start[0], start[1]])
-  expect send(edit state, batches_with_means(21, List.filled(4_981, 0.0))) == "OK raised=0"
+  expect send(edit state, batches_with_means(21, List.filled(4_981, 0.0)))
+    == "OK raised=0 withdrawn=0"
   expect send(edit state, "APPROVE m 1 20") == "ERR old_period"
   expect send(edit state, "APPROVE m 2 21").starts_with("OK")
 }
 
 test "a new baseline clears no finding, and a late batch still meets the old limits" {
   var state = steady_chart()
-  expect send(edit state, batches_with_means(22, List.filled(20, 5.0))) == "OK raised=32"
+  expect send(edit state, batches_with_means(22, List.filled(20, 5.0)))
+    == "OK raised=32 withdrawn=0"
   before = standing(state)
-  expect send(edit state, "APPROVE m 22 41").starts_with("OK raised=0 ")
-  expect send(edit state, batches_with_means(42, [5.0])) == "OK raised=0"
+  expect send(edit state, "APPROVE m 22 41").starts_with("OK raised=0 withdrawn=0 ")
+  expect send(edit state, batches_with_means(42, [5.0])) == "OK raised=0 withdrawn=0"
   expect standing(state) == before
 
-  expect send(edit state, batches_with_means(21, [5.0])) == "OK raised=2"
+  expect send(edit state, batches_with_means(21, [5.0])) == "OK raised=2 withdrawn=0"
+}
+
+test "a correction that breaks a run withdraws it, and the finding says why" {
+  var state = steady_chart()
+  expect send(edit state, batches_with_means(21, List.filled(10, 0.5))).starts_with("OK raised=2")
+  expect send(edit state, "CORRECT m 42 1.5 0.5 misread  dial") == "OK raised=0 withdrawn=1"
+  expect standing(state) == ["2 run-above-center unusual 43..60"]
+  expect send(edit state, "FINDINGS m withdrawn").starts_with("OK 1\nfinding=1 ")
+
+  report = send(edit state, "FINDING m 1")
+  expect report.contains("status=withdrawn\n") and report.contains("\nresult=42 value=1.5 ")
+  expect report.ends_with("by=ann event=corrected result=42 from=1.5 to=0.5 note=misread dial")
+}
+
+test "a pattern that comes back is a new finding" {
+  var state = steady_chart()
+  expect send(edit state, "RESULT m 41 4 5") == "OK raised=1 withdrawn=0"
+  expect send(edit state, "CORRECT m 42 5 0 typo") == "OK raised=0 withdrawn=1"
+  expect send(edit state, "CORRECT m 42 0 5 it was right") == "OK raised=1 withdrawn=0"
+  expect standing(state) == ["2 mean-above-limit unusual 41..42"]
+}
+
+test "a finding that survives a correction takes the new value, and the verdict that goes with it" {
+  var state = steady_chart()
+  expect send(edit state, "RESULT m 41 8 11") == "OK raised=2 withdrawn=0"
+  expect send(edit state, "CORRECT m 42 11 9 typo") == "OK raised=0 withdrawn=1"
+  expect standing(state) == ["2 mean-above-limit unusual 41..42"]
+  expect send(edit state, "FINDING m 2").ends_with("\nresult=42 value=9 spec=within")
+  expect send(edit state, "FINDINGS m out-of-spec") == "OK 0"
 }

@@ -4,6 +4,7 @@ import server/store
 import ./batches { Batch }
 import ./charts { Chart, Period }
 import ./findings { Filter, Finding }
+import ./history { Entry, Event }
 import ./limits { Limits }
 import ./rejection { Rejection }
 import ./units { BatchNumber, Name }
@@ -45,6 +46,7 @@ pub type State {
   pub batches: store.Table<BatchKey, Batch, store.OnDisk, BatchIndexes> = store.Table(),
   pub baselines: store.Table<BaselineKey, Baseline> = store.Table(),
   pub findings: store.Table<FindingKey, Finding, store.OnDisk, FindingIndexes> = store.Table(),
+  pub history: store.Table<(Name, Int), Entry, store.OnDisk> = store.Table(),
 }
 
 pub State is store.Tables
@@ -59,10 +61,23 @@ pub State is saved_state.Stored {
 
     results_are_kept = after.batches.all_changes(before.batches, (_, old_batch, new_batch) => {
       earlier = old_batch else return true
-      new_batch is some(later) and later.keeps_results_of(earlier)
+      new_batch is some(later) and later.keeps(earlier, reading => reading.sent)
     })
 
     tx.guard_rule("what a rig sent is never changed or removed", results_are_kept)
+
+    corrections_are_recorded = after.batches.all_changes(
+      before.batches,
+      ((name, _), old_batch, new_batch) => {
+        (some(earlier), some(later)) = (old_batch, new_batch) else return true
+        later.keeps(earlier, reading => reading.value)
+          or after.event_since(before, name) is some(:corrected(_))
+      },
+    )
+    tx.guard_rule("a value only changes with a recorded correction", corrections_are_recorded)
+
+    history_is_fixed = after.history.all_old_rows(before.history, _ => false)
+    tx.guard_rule("the history is never rewritten", history_is_fixed)
 
     baselines_are_fixed = after.baselines.all_old_rows(before.baselines, _ => false)
     tx.guard_rule("approved limits are never changed or removed", baselines_are_fixed)
@@ -74,6 +89,17 @@ pub State is saved_state.Stored {
       },
     )
     tx.guard_rule("a batch that was judged never gets other limits", baselines_look_ahead)
+
+    findings_are_kept = after.findings.all_changes(
+      before.findings,
+      (_, old_finding, new_finding) => {
+        earlier = old_finding else return true
+        earlier.matches(:standing)
+          and new_finding is some(later)
+          and later.signal.is_same_as(earlier.signal)
+      },
+    )
+    tx.guard_rule("a finding keeps its results, and a withdrawal is final", findings_are_kept)
   }
 }
 
@@ -114,4 +140,15 @@ pub fn State.count_findings(self, name: Name, filter: Filter) -> Int {
 
 pub fn State.add_finding(edit self, name: Name, take finding: Finding) {
   @findings.insert((name, @findings.count_under(name) + 1), finding)
+}
+
+// Returns the entry's number. Each chart's entries count from 1.
+pub fn State.add_entry(edit self, name: Name, take entry: Entry) -> Int {
+  number = @history.count_under(name) + 1
+  @history.insert((name, number), entry)
+  number
+}
+
+fn State.event_since(self, before: State, name: Name) -> Event? {
+  @history.get((name, before.history.count_under(name) + 1))?.event
 }

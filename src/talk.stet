@@ -7,6 +7,7 @@ import server/rules
 import server/store
 import ./access { User, Users }
 import ./commands
+import ./history { Stamp }
 import ./protocol
 import ./queries
 import ./rejection { Rejection }
@@ -59,8 +60,10 @@ fn respond(user: User, line: [u8]) -> Text {
   if not user.role.may_send(request) { fail Rejection.forbidden }
   match request {
     :query(query) => store.read_state(database.state(), state => queries.run(state, query))
-    :command(command) =>
-      database.change(rules.no_caller(), (state, tx) => commands.run(edit state, command, tx.now))
+    :command(command) => database.change(
+      rules.no_caller(),
+      (state, tx) => commands.run(edit state, command, Stamp { by: user.name, at: tx.now }),
+    )
   }
 }
 

@@ -22,5 +22,8 @@ fn is_name(text: Str) -> Bool {
     and text.bytes.all(c => c is 'a'..='z' | 'A'..='Z' | '0'..='9' | '-' | '_' | '.' | '/' | '@')
 }
 
+// What an engineer wrote. It's shown to others, so it can't hold what would garble a terminal.
+pub type Note = Text where not it.is_empty() and not it.char_list().any(c => c.is_unsafe_to_print())
+
 // Prints a number without the zeros at its end.
 pub fn show(amount: Amount) -> Text { amount.text().without_trailing_zeros() }

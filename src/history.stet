@@ -1,0 +1,11 @@
+// The record of what engineers did to a chart.
+import ./units { Name, Note, ResultNumber, Value }
+
+// Who sent a command, and when it was carried out.
+pub data Stamp { by: Name, at: Moment }
+
+pub data Correction { result_number: ResultNumber, from: Value, to: Value, reason: Note }
+
+pub type Event = created | approved(baseline: Int) | corrected(Correction)
+
+pub data Entry { stamp: Stamp, event: Event }
