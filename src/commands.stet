@@ -2,7 +2,7 @@
 // is rejected. Each is also safe to send again, for a client that lost the reply.
 import ./batches { Batch }
 import ./charts { Chart, Period }
-import ./history { Correction, Entry, Stamp }
+import ./history { Correction, Entry, Recalibration, Stamp }
 import ./limits { Limits, max_baseline_batches, min_baseline_batches }
 import ./protocol { Command }
 import ./queries
@@ -28,6 +28,7 @@ pub fn run(edit state: State, command: Command, stamp: Stamp) -> Text {
       "{reply(tally)} {queries.baseline_line(baseline)}"
     }
     :correct(name, correction) => reply(correct(edit state, name, correction, stamp))
+    :recalibrate(name, recalibration) => reply(recalibrate(edit state, name, recalibration, stamp))
   }
 }
 
@@ -74,6 +75,17 @@ fn correct(edit state: State, name: Name, correction: Correction, stamp: Stamp) 
   state.batches.put((name, number), batch)
   entry = state.add_entry(name, Entry { stamp, event: :corrected(correction) })
   update_findings(edit state, name, number, number, stamp.at, cause: entry)
+}
+
+// A recalibration may be recorded before the results that follow it, or long after.
+fn recalibrate(edit state: State, name: Name, recalibration: Recalibration, stamp: Stamp) -> Tally {
+  batch = state.chart(name).batch_of(recalibration.before_result)
+  key = (name, recalibration.before_result)
+  if state.recalibrations.has(key) { return Tally {} }
+
+  entry = state.add_entry(name, Entry { stamp, event: :recalibrated(recalibration) })
+  state.recalibrations.insert(key, entry)
+  update_findings(edit state, name, batch, batch, stamp.at, cause: entry)
 }
 
 // A chart's first baseline judges its own period too, which shows whether that was stable. A later

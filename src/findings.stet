@@ -21,6 +21,8 @@ pub fn Signal.is_same_as(self, other: Signal) -> Bool {
   @trigger == other.trigger and @measurements.first == other.measurements.first
 }
 
+pub fn Signal.is_run_or_trend(self) -> Bool { @trigger is :pattern(pattern) and pattern.length > 1 }
+
 pub table Verdict | label: Str {
   unusual         | "unusual"
   out_of_spec     | "out-of-spec"

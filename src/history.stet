@@ -6,6 +6,13 @@ pub data Stamp { by: Name, at: Moment }
 
 pub data Correction { result_number: ResultNumber, from: Value, to: Value, reason: Note }
 
-pub type Event = created | approved(baseline: Int) | corrected(Correction)
+// The machine was recalibrated just before it measured this result.
+pub data Recalibration { before_result: ResultNumber, note: Note }
+
+pub type Event =
+  | created
+  | approved(baseline: Int)
+  | corrected(Correction)
+  | recalibrated(Recalibration)
 
 pub data Entry { stamp: Stamp, event: Event }

@@ -43,7 +43,13 @@ test "a rig can't do an engineer's work" {
     expect send("ann", "CHART m 2 -50 50") == "OK"
     expect send("rig", "RESULT m 1 5").starts_with("OK")
     expect send("rig", "STATUS m").starts_with("OK")
-    for request in ["CHART n 2 0 1", "BATCHES m", "APPROVE m 1 20", "CORRECT m 1 5 0 oops"] {
+    for request in [
+      "CHART n 2 0 1",
+      "BATCHES m",
+      "APPROVE m 1 20",
+      "CORRECT m 1 5 0 oops",
+      "RECALIBRATE m 1 oops",
+    ] {
       expect send("rig", request) == "ERR forbidden only an engineer may do that"
     }
   })

@@ -1,7 +1,7 @@
 // Parses a line into a request. README.md lists the commands.
 import ./charts { Chart, Period, Specification }
 import ./findings { Filter }
-import ./history { Correction }
+import ./history { Correction, Recalibration }
 import ./rejection { Rejection }
 import ./units { Amount, BatchNumber, BatchSize, Name, Note, ResultNumber, Value }
 
@@ -21,6 +21,7 @@ pub type Command =
   | record(name: Name, first: ResultNumber, values: List<Value>)
   | approve(name: Name, period: Period)
   | correct(name: Name, correction: Correction)
+  | recalibrate(name: Name, recalibration: Recalibration)
 
 // Parses a connection's first line, and returns its token.
 pub fn parse_sign_in(line: [u8]) -> Text {
@@ -47,6 +48,10 @@ pub fn parse(line: [u8]) -> Request {
       to: parse_value(to),
       reason: parse_note(words[5..]),
     }))
+    ["RECALIBRATE", name, number, _, ..] => :command(:recalibrate(parse_name(name), Recalibration {
+      before_result: parse_number(number),
+      note: parse_note(words[3..]),
+    }))
     ["STATUS", name] => :query(:status(parse_name(name)))
     ["CHARTS"] => :query(:charts(none))
     ["CHARTS", after] => :query(:charts(parse_name(after)))
@@ -63,8 +68,8 @@ pub fn parse(line: [u8]) -> Request {
 }
 
 fn is_command(word: Str) -> Bool {
-  word is "CHART" | "RESULT" | "APPROVE" | "CORRECT" | "STATUS" | "CHARTS" | "BATCHES" | "BASELINES"
-    | "FINDINGS" | "FINDING" | "HISTORY"
+  word is "CHART" | "RESULT" | "APPROVE" | "CORRECT" | "RECALIBRATE" | "STATUS" | "CHARTS"
+    | "BATCHES" | "BASELINES" | "FINDINGS" | "FINDING" | "HISTORY"
 }
 
 fn parse_chart(size: Str, low: Str, high: Str) -> Chart {

@@ -2,7 +2,7 @@
 import ./batches { Batch }
 import ./charts { Chart }
 import ./findings { Finding }
-import ./history { Correction, Entry }
+import ./history { Correction, Entry, Recalibration }
 import ./limits { Limits }
 import ./patterns { Measurements }
 import ./protocol { Query }
@@ -150,6 +150,8 @@ fn entry_line(number: Int, entry: Entry) -> Text {
     :approved(baseline) => "approved baseline={baseline}"
     :corrected(Correction { result_number, from, to, reason }) =>
       "corrected result={result_number} from={show(from)} to={show(to)} note={reason}"
+    :recalibrated(Recalibration { before_result, note }) =>
+      "recalibrated before-result={before_result} note={note}"
   }
 
   "entry={number} at={entry.stamp.at} by={entry.stamp.by} event={event}"

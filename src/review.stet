@@ -57,8 +57,11 @@ pub fn update_findings(
 fn signals_ending_at(state: State, name: Name, chart: Chart, batch: BatchNumber) -> List<Signal> {
   var signals = results_outside_specification(state, name, chart, batch)
   points = points_ending_at(state, name, chart, batch)
+  [earliest, ..] = points[..] else return signals
+  recalibrations =
+    state.recalibrations_between(name, earliest.first, chart.first_result_of(batch + 1) - 1)
   for pattern in Pattern.all {
-    measurements = patterns.find(pattern, points, []) else continue
+    measurements = patterns.find(pattern, points, recalibrations) else continue
     signals.push(Signal { trigger: :pattern(pattern), measurements })
   }
 

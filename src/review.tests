@@ -97,3 +97,32 @@ test "a finding that survives a correction takes the new value, and the verdict 
   expect send(edit state, "FINDING m 2").ends_with("\nresult=42 value=9 spec=within")
   expect send(edit state, "FINDINGS m out-of-spec") == "OK 0"
 }
+
+test "a run starts again at a recalibration" {
+  var state = steady_chart()
+  expect send(edit state, "RECALIBRATE m 49 new lens") == "OK raised=0 withdrawn=0"
+  expect send(edit state, batches_with_means(21, List.filled(13, 0.5))).starts_with("OK")
+  expect standing(state) == ["1 run-above-center unusual 49..66"]
+}
+
+test "a recalibration that's recorded late withdraws the runs that span it, and nothing else" {
+  var state = steady_chart()
+  means = List.filled(9, 0.5) + [5.0]
+  expect send(edit state, batches_with_means(21, means)) == "OK raised=3 withdrawn=0"
+  expect send(edit state, "RECALIBRATE m 60 new lens") == "OK raised=0 withdrawn=1"
+  expect send(edit state, "RECALIBRATE m 60 new lens") == "OK raised=0 withdrawn=0"
+  expect standing(state)
+    == ["1 run-above-center unusual 41..58", "2 mean-above-limit unusual 59..60"]
+  expect send(edit state, "FINDING m 3")
+    .ends_with("event=recalibrated before-result=60 note=new lens")
+  expect send(edit state, "HISTORY m 2").starts_with("OK 1\nentry=3 ")
+}
+
+test "another chart's recalibration interrupts nothing" {
+  var state = steady_chart()
+  for line in ["CHART n 2 0 1", "RECALIBRATE n 49 new lens"] {
+    expect send(edit state, line).starts_with("OK")
+  }
+
+  expect send(edit state, batches_with_means(21, List.filled(9, 0.5))) == "OK raised=1 withdrawn=0"
+}

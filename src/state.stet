@@ -6,8 +6,9 @@ import ./charts { Chart, Period }
 import ./findings { Filter, Finding }
 import ./history { Entry, Event }
 import ./limits { Limits }
+import ./patterns { longest_pattern }
 import ./rejection { Rejection }
-import ./units { BatchNumber, Name }
+import ./units { BatchNumber, Name, ResultNumber }
 
 pub type BatchKey = (Name, BatchNumber)
 
@@ -45,6 +46,8 @@ pub type State {
   pub charts: store.Table<Name, Chart> = store.Table(),
   pub batches: store.Table<BatchKey, Batch, store.OnDisk, BatchIndexes> = store.Table(),
   pub baselines: store.Table<BaselineKey, Baseline> = store.Table(),
+  // The key has the first result after a recalibration, and the row is its entry in the history.
+  pub recalibrations: store.Table<(Name, ResultNumber), Int> = store.Table(),
   pub findings: store.Table<FindingKey, Finding, store.OnDisk, FindingIndexes> = store.Table(),
   pub history: store.Table<(Name, Int), Entry, store.OnDisk> = store.Table(),
 }
@@ -100,6 +103,30 @@ pub State is saved_state.Stored {
       },
     )
     tx.guard_rule("a finding keeps its results, and a withdrawal is final", findings_are_kept)
+
+    recalibrations_are_fixed = after.recalibrations.all_old_rows(before.recalibrations, _ => false)
+    tx.guard_rule("a recalibration is never changed or removed", recalibrations_are_fixed)
+
+    // Either a finding or a recalibration may be the one that comes second.
+    findings_are_clear = after.findings.all_changes(before.findings, ((name, _), _, row) => {
+      row is some(finding) and not after.spans_recalibration(name, finding)
+    })
+
+    recalibrations_are_clear = after.recalibrations.all_changes(
+      before.recalibrations,
+      ((name, number), _, _) => {
+        batch = (after.charts.get(name) else return false).batch_of(number)
+        nearby = after.findings
+          .all_by(it => it.standing_at)
+          .from((name, batch))
+          .before((name, batch + longest_pattern))
+        not nearby.values().any(finding => after.spans_recalibration(name, finding))
+      },
+    )
+    tx.guard_rule(
+      "no run or trend spans a recalibration",
+      findings_are_clear and recalibrations_are_clear,
+    )
   }
 }
 
@@ -123,6 +150,17 @@ pub fn State.latest_baseline(self, name: Name) -> Baseline? {
 // Returns the baseline that judges a batch, or none if the batch is before the first one.
 pub fn State.baseline_for(self, name: Name, batch: BatchNumber) -> Baseline? {
   @baselines.all().under(name).through((name, batch)).reversed().limit(1).values().first()
+}
+
+// Returns those whose first result after them is in that range.
+pub fn State.recalibrations_between(self, name: Name, first: Int, last: Int) -> List<ResultNumber> {
+  @recalibrations.all().from((name, first)).through((name, last)).keys().map(key => key.1)
+}
+
+fn State.spans_recalibration(self, name: Name, finding: Finding) -> Bool {
+  if not finding.matches(:standing) or not finding.signal.is_run_or_trend() { return false }
+  measurements = finding.signal.measurements
+  not @recalibrations_between(name, measurements.first + 1, measurements.last()).is_empty()
 }
 
 // Returns those that end at this batch.
