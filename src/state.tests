@@ -1,0 +1,75 @@
+// These tests break each rule in `State.rules` on purpose, which the commands never do.
+import ./helpers { batches_with_means, send, steady_chart }
+
+// Returns the rule that an edit breaks, or "" if there's none. The chart has 30 batches and a
+// recalibration before result 1. Finding 1 is a run that was withdrawn, and 2 is one of results 43
+// to 60.
+fn rule_broken_by(make_edit: fn(edit State)) -> Text {
+  var before = steady_chart()
+  for line in [
+    batches_with_means(21, List.filled(10, 0.5)),
+    "CORRECT m 42 1.5 0 typo",
+    "RECALIBRATE m 1 new",
+  ] {
+    expect send(edit before, line).starts_with("OK")
+  }
+
+  var after = copy before, tx = saved_state.fake_tx("", Moment.epoch())
+  make_edit(edit after)
+  saved_state.run_rules(before, after, edit tx)
+  tx.broken_rule?.text() else ""
+}
+
+fn add_baseline(edit state: State, starts: BatchNumber) {
+  latest = state.latest_baseline("m") else panic("the chart has a baseline")
+  state.baselines.insert(("m", starts, 2), Baseline { ..latest, number: 2, starts })
+}
+
+test "approved limits can't be edited, removed or replaced for a judged batch" {
+  expect rule_broken_by(state => {
+    _ = state.baselines.update(("m", 1, 1), baseline => { baseline.limits.upper = 9 })
+  }).contains("approved limits")
+
+  expect rule_broken_by(state => state.baselines.remove(("m", 1, 1))).contains("approved limits")
+  expect rule_broken_by(state => add_baseline(edit state, 30)).contains("other limits")
+  expect rule_broken_by(state => add_baseline(edit state, 31)) == ""
+}
+
+test "a result can't be removed, or changed off the record" {
+  expect rule_broken_by(state => state.batches.remove(("m", 1))).contains("what a rig sent")
+  expect rule_broken_by(state => state.batches.put(("m", 1), Batch(2))).contains("what a rig sent")
+  expect rule_broken_by(state => {
+    _ = state.batches.update(("m", 1), batch => { _ = batch.correct(0, -1, 0) }) catch _ {
+      panic("it's -1")
+    }
+  }).contains("recorded correction")
+}
+
+test "a standing run can't span a recalibration, whichever is saved second" {
+  expect rule_broken_by(state => state.recalibrations.put(("m", each(44, 60)), 1)).contains("spans")
+  expect rule_broken_by(state => state.recalibrations.put(("m", each(43, 61)), 1)) == ""
+  expect rule_broken_by(state => {
+    var finding = state.findings.get(("m", 2)) else panic("there are two")
+    state.recalibrations.put(("m", 100), 1)
+    finding.signal.measurements.first = 99
+    state.add_finding("m", finding)
+  }).contains("spans")
+}
+
+test "a finding can't be removed, moved to other results or brought back" {
+  expect rule_broken_by(state => state.findings.remove(("m", 2))).contains("a finding keeps")
+  expect rule_broken_by(state => {
+    _ = state.findings.update(("m", 2), finding => { finding.signal.measurements.first = 45 })
+  }).contains("a finding keeps")
+
+  expect rule_broken_by(state => {
+    _ = state.findings.update(("m", 1), finding => { finding.withdrawn_by = none })
+  }).contains("a finding keeps")
+}
+
+test "charts, recalibrations and the history can't be removed" {
+  expect rule_broken_by(state => state.charts.remove("m")).contains("a chart's")
+  expect rule_broken_by(state => state.recalibrations.remove(("m", 1)))
+    .contains("a recalibration is")
+  expect rule_broken_by(state => state.history.remove(("m", 1))).contains("history")
+}
