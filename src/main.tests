@@ -1,5 +1,7 @@
 // These tests run the real main on a simulated network, disk and clock.
-import server/scenarios { checkpoint, power_loss, send_sigterm, start, write_bytes }
+import tasks
+import server/scenarios { checkpoint, power_loss, send_sigterm, set_disk_fault, start, write_bytes }
+import ./helpers { steady_start }
 
 with scenarios
 
@@ -22,6 +24,12 @@ fn send(connection: Str, request: Str) -> Text {
 
 fn sign_in(connection: Str, name: Str) {
   expect send(connection, "AUTH {token_of(name)}").starts_with("OK {name} ")
+}
+
+// Signs in ann and the rig, on connections with their names, and makes the helpers' chart m.
+fn set_up_chart() {
+  for name in ["ann", "rig"] { sign_in(name, name) }
+  for request in steady_start() { expect send("ann", request).starts_with("OK") }
 }
 
 test "nothing is run for a client without a token" {
@@ -90,5 +98,106 @@ test "a shutdown doesn't wait for an idle client" {
     send_sigterm()
     expect since.exit_codes() == [0]
     expect checkpoint().at - since.at < 1000
+  })
+}
+
+test "limits, findings and the history survive a power failure" {
+  with_server(() => {
+    set_up_chart()
+    expect send("rig", "RESULT m 41 8 11") == "OK raised=2 withdrawn=0"
+    expect send("ann", "CORRECT m 42 11 9 typo") == "OK raised=0 withdrawn=1"
+    expect send("ann", "RECALIBRATE m 43 new lens") == "OK raised=0 withdrawn=0"
+    requests = ["STATUS m", "BATCHES m", "BASELINES m", "FINDINGS m", "FINDING m 1", "HISTORY m"]
+    before = requests.map(request => send("ann", request))
+    expect before.all(reply => reply.starts_with("OK"))
+
+    power_loss()
+    start([])
+    sign_in("after", "bo")
+    expect requests.map(request => send("after", request)) == before
+  })
+}
+
+test "a line of results that's rejected partway saves none of them" {
+  with_server(() => {
+    set_up_chart()
+    expect send("rig", "RESULT m 44 1").starts_with("OK")
+    expect send("rig", "RESULT m 41 20 20 1 2").starts_with("ERR conflict")
+    expect send("ann", "BATCHES m 20") == "OK 1\nbatch=22 results=43..44 values=?,1"
+  })
+}
+
+test "a result that can't be saved isn't confirmed or charted, and can be sent again" {
+  with_server(() => {
+    set_up_chart()
+    set_disk_fault(:full)
+    expect send("rig", "RESULT m 41 4 5").starts_with("ERR unavailable")
+    expect send("ann", "FINDINGS m") == "OK 0"
+
+    set_disk_fault(:ok)
+    sign_in("rig-again", "rig")
+    expect send("rig-again", "RESULT m 41 4 5") == "OK raised=1 withdrawn=0"
+  })
+}
+
+test "rigs that complete a batch at once, and repeat each other, raise its finding once" {
+  with_server(() => {
+    set_up_chart()
+    for i in 0..4 { sign_in("rig-{i}", "rig") }
+    replies =
+      simulate(only: [], () => tasks.map_index(4, i => send("rig-{i}", "RESULT m {41 + i % 2} 5")))
+    expect replies.sorted()
+      == List<Text>.filled(3, "OK raised=0 withdrawn=0") + ["OK raised=1 withdrawn=0"]
+    expect send("ann", "FINDINGS m").starts_with("OK 1\n")
+  })
+}
+
+test "of two engineers who correct a result at once, only one succeeds" {
+  with_server(() => {
+    set_up_chart()
+    sign_in("bo", "bo")
+    replies = simulate(
+      only: [],
+      () => tasks.map(
+        [("ann", 2), ("bo", 3)],
+        ((name, value)) => send(name, "CORRECT m 2 1 {value} typo"),
+      ),
+    )
+    expect replies.map(reply => reply.words().get(1) else "").sorted()
+      == ["raised=0", "stale_value"]
+  })
+}
+
+test "a recalibration that races the end of a run leaves no run standing" {
+  with_server(() => {
+    set_up_chart()
+    replies = simulate(
+      only: [],
+      () => tasks.all(
+        () => send("rig", "RESULT m 41{" 1".repeat(18)}"),
+        () => send("ann", "RECALIBRATE m 50 new lens"),
+      ),
+    )
+    expect replies is ("OK raised=1 withdrawn=0", "OK raised=0 withdrawn=1")
+      | ("OK raised=0 withdrawn=0", "OK raised=0 withdrawn=0")
+    expect send("ann", "FINDINGS m") == "OK 0"
+  })
+}
+
+// This runs many times, each with a different fault inside `simulate`: a crash, a power loss, a
+// full disk or a failed sync, at each write and sync in turn.
+test "whatever fails, a result is saved with its finding or not at all, and a confirmed one is kept" {
+  with_server(() => {
+    set_up_chart()
+    reply = simulate(() => send("rig", "RESULT m 41 4 5"))
+
+    sign_in("after", "ann")
+    status = send("after", "STATUS m")
+    was_saved = status.contains(" last-result=42 ") and status.contains(" standing=1 ")
+    was_dropped = status.contains(" last-result=40 ") and status.contains(" standing=0 ")
+    expect was_saved or (was_dropped and not reply.starts_with("OK"))
+
+    expect send("after", "RESULT m 41 4 5")
+      == "OK raised={if was_saved { 0 } else { 1 }} withdrawn=0"
   })
 }
