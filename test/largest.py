@@ -1,0 +1,106 @@
+#!/usr/bin/env python3
+# Runs the built server on the largest requests and on many rigs at once, and checks that what it
+# confirmed survives a kill. The test runner sets PROGRAM and PORT.
+import os
+import socket
+import subprocess
+import time
+from concurrent.futures import ThreadPoolExecutor
+
+PORT = int(os.environ["PORT"])
+ENGINEER, RIG = "the-secret-token-of-ann", "the-secret-token-of-rig"
+LISTINGS = ("CHARTS", "BATCHES", "BASELINES", "FINDINGS", "FINDING", "HISTORY")
+
+
+def start_server():
+    server = subprocess.Popen(
+        [os.environ["PROGRAM"], "--listen", f"127.0.0.1:{PORT}", "--engineer", "ann"],
+        env={**os.environ, "TOKENS": f"ann:{ENGINEER},rig:{RIG}"},
+        stdout=subprocess.PIPE,
+    )
+    assert server.stdout.readline().startswith(b"listening"), "the server didn't start"
+    return server
+
+
+class Client:
+    def __init__(self, token):
+        self.stream = socket.create_connection(("127.0.0.1", PORT), timeout=60).makefile("rw")
+        self.ask(f"AUTH {token}")
+
+    # Returns a listing's lines, or else the reply, which has to be OK.
+    def ask(self, request):
+        self.stream.write(request + "\n")
+        self.stream.flush()
+        reply = self.stream.readline().strip()
+        assert reply.startswith("OK"), f"{request[:40]} gave {reply!r}"
+        if request.split()[0] not in LISTINGS:
+            return reply
+        return [self.stream.readline() for _ in range(int(reply.split()[1]))]
+
+    def timed(self, request):
+        start = time.monotonic()
+        reply = self.ask(request)
+        print(f"{time.monotonic() - start:6.3f} s  {request[:30]}")
+        return reply
+
+
+# Each of the 5,000 batches is higher than the last, so nearly all of them end a trend and a run,
+# and are beyond a limit.
+def approve_the_largest_backlog(ann):
+    ann.ask("CHART climb 10 -1e9 1e9")
+    for first in range(1, 50_001, 200):
+        values = (f"{900_000_000 + n}.123456" for n in range(first, first + 200))
+        ann.ask(f"RESULT climb {first} {' '.join(values)}")
+
+    # The center lies between batches 500 and 501, whose means are both over 2.772 from it.
+    beyond, runs, trends = 5_000, (500 - 8) + (4_500 - 8), 5_000 - 5
+    reply = ann.timed("APPROVE climb 1 1000")
+    assert reply.startswith(f"OK raised={beyond + runs + trends} "), reply
+
+    run = next(line for line in ann.timed("FINDINGS climb") if "trigger=run" in line)
+    assert len(ann.timed(f"FINDING climb {run.split()[0].split('=')[1]}")) == 1 + 9 + 90
+    assert ann.timed("RECALIBRATE climb 30001 " + "x" * 4_000) == "OK raised=0 withdrawn=13"
+
+
+def send_the_longest_line(ann):
+    ann.ask("CHART wild 2 0 1")
+    ann.ask("RESULT wild 1" + " 0 1" * 20)
+    ann.ask("APPROVE wild 1 20")
+    request = "RESULT wild 41" + " 9" * 2_041
+    assert len(request) == 4_096
+    assert ann.timed(request) == f"OK raised={2_041 + 1_020 + (1_020 - 8)} withdrawn=0"
+
+
+def send_from_many_rigs(ann):
+    rigs, each = 100, 50
+    ann.ask("CHART busy 5 -9 9")
+
+    def run_rig(index):
+        rig = Client(RIG)
+        for turn in range(each):
+            rig.ask(f"RESULT busy {1 + turn * rigs + index} {index % 7}")
+
+    start = time.monotonic()
+    with ThreadPoolExecutor(rigs) as pool:
+        list(pool.map(run_rig, range(rigs)))
+    print(f"{time.monotonic() - start:6.3f} s  {rigs * each} results from {rigs} rigs")
+    assert " complete-batches=1000 incomplete-batches=0 " in ann.ask("STATUS busy")
+
+
+server = start_server()
+try:
+    ann = Client(ENGINEER)
+    approve_the_largest_backlog(ann)
+    send_the_longest_line(ann)
+    send_from_many_rigs(ann)
+    confirmed = ann.timed("CHARTS")
+
+    server.kill()
+    server.wait()
+    server = start_server()
+    assert Client(ENGINEER).ask("CHARTS") == confirmed
+
+    server.terminate()
+    assert server.wait(20) == 0, "the server didn't stop cleanly"
+finally:
+    server.kill()
