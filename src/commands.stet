@@ -12,8 +12,8 @@ import ./state { Baseline, State }
 import ./units { BatchNumber, Name, ResultNumber, Value }
 
 // A first baseline reviews all the batches since its start in one change, which other writers wait
-// for.
-const max_batches_to_review = 5_000
+// for. A batch can end four patterns, so this keeps the change to 10,000 rows.
+const max_batches_to_review = 2_500
 
 // Returns the reply.
 pub fn run(edit state: State, command: Command, stamp: Stamp) -> Text {

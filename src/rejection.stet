@@ -20,7 +20,7 @@ pub table Rejection | explanation: Str {
   bad_period        | "a baseline period is 20 to 1000 batches long"
   incomplete_period | "a result in that period hasn't arrived"
   flat_baseline     | "the results in that period vary too little to set limits"
-  old_period        | "a first baseline has to begin within the latest 5000 batches"
+  old_period        | "a first baseline has to begin within the latest 2500 batches"
   line_too_long     | "a line holds at most 4096 bytes"
   busy              | "the server is busy, so connect again later"
   unavailable       | "the store failed, so send the request again later"

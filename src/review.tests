@@ -51,7 +51,7 @@ test "the first baseline judges what arrived before it was approved" {
 test "the first baseline can't begin further back than one change can review" {
   start = steady_start()
   var state = state_after([start[0], start[1]])
-  expect send(edit state, batches_with_means(21, List.filled(4_981, 0.0)))
+  expect send(edit state, batches_with_means(21, List.filled(2_481, 0.0)))
     == "OK raised=0 withdrawn=0"
   expect send(edit state, "APPROVE m 1 20") == "ERR old_period"
   expect send(edit state, "APPROVE m 2 21").starts_with("OK")

@@ -44,22 +44,22 @@ class Client:
         return reply
 
 
-# Each of the 5,000 batches is higher than the last, so nearly all of them end a trend and a run,
+# Each of the 2,500 batches is higher than the last, so nearly all of them end a trend and a run,
 # and are beyond a limit.
 def approve_the_largest_backlog(ann):
     ann.ask("CHART climb 10 -1e9 1e9")
-    for first in range(1, 50_001, 200):
+    for first in range(1, 25_001, 200):
         values = (f"{900_000_000 + n}.123456" for n in range(first, first + 200))
         ann.ask(f"RESULT climb {first} {' '.join(values)}")
 
     # The center lies between batches 500 and 501, whose means are both over 2.772 from it.
-    beyond, runs, trends = 5_000, (500 - 8) + (4_500 - 8), 5_000 - 5
+    beyond, runs, trends = 2_500, (500 - 8) + (2_000 - 8), 2_500 - 5
     reply = ann.timed("APPROVE climb 1 1000")
     assert reply.startswith(f"OK raised={beyond + runs + trends} "), reply
 
     run = next(line for line in ann.timed("FINDINGS climb") if "trigger=run" in line)
     assert len(ann.timed(f"FINDING climb {run.split()[0].split('=')[1]}")) == 1 + 9 + 90
-    assert ann.timed("RECALIBRATE climb 30001 " + "x" * 4_000) == "OK raised=0 withdrawn=13"
+    assert ann.timed("RECALIBRATE climb 20001 " + "x" * 4_000) == "OK raised=0 withdrawn=13"
 
 
 def send_the_longest_line(ann):
