@@ -25,6 +25,12 @@ pub fn Batch.sample(self) -> Sample? {
 pub fn Batch.record(edit self, position: Size, value: Value) {
   require position < @slots.size
 
+  // **Counted once.** The first value to arrive is kept, and any other is refused.
+  claim succeeds == (old @slots[position] is none or (old @slots)[position]?.sent == value)
+  claim if old @slots[position] is not none { @slots == old @slots }
+  claim if old @slots[position] is none { @slots[position] == Reading { sent: value, value } }
+  claim has_same_other_slots(self, old self, position)
+
   match @slots[position] {
     none => @slots[position] = Reading { sent: value, value }
     some(earlier) => if earlier.sent != value { fail Rejection.conflict }
@@ -35,6 +41,13 @@ pub fn Batch.record(edit self, position: Size, value: Value) {
 // from correcting the wrong result, or overwriting a colleague's correction.
 pub fn Batch.correct(edit self, position: Size, from: Value, to: Value) -> Bool {
   require position < @slots.size
+
+  // **Corrections.** One changes just the value that it names, and never what the rig sent.
+  claim succeeds
+    == ((old @slots)[position]?.value is some(value) and (value == from or value == to))
+  claim if succeeds { @slots[position]?.value == to } else { @slots == old @slots }
+  claim has_same_other_slots(self, old self, position)
+    and @slots[position]?.sent == (old @slots)[position]?.sent
 
   reading = @slots[position] else fail Rejection.no_result
   if reading.value == to { return false }
@@ -51,4 +64,9 @@ pub fn Batch.keeps(self, earlier: Batch, part: fn(Reading) -> Value) -> Bool {
   }
 
   true
+}
+
+spec fn has_same_other_slots(a: Batch, b: Batch, position: Int) -> Bool {
+  a.slots.size == b.slots.size
+    and every i in 0..a.slots.size { i == position or a.slots[i] == b.slots[i] }
 }

@@ -17,3 +17,9 @@ pub fn Chart.batch_of(self, number: ResultNumber) -> BatchNumber { (number - 1) 
 pub fn Chart.position_of(self, number: ResultNumber) -> Size { (number - 1) % @batch_size }
 
 pub fn Chart.first_result_of(self, batch: BatchNumber) -> Int { (batch - 1) * @batch_size + 1 }
+
+// **No two results share a slot,** since a result's batch and position give back its number.
+pub proof fn slots_are_distinct(chart: Chart, number: ResultNumber) {
+  claim chart.position_of(number) < chart.batch_size
+  claim chart.first_result_of(chart.batch_of(number)) + chart.position_of(number) == number
+}

@@ -40,6 +40,11 @@ pub data Finding {
 }
 
 pub fn Finding.verdict(self) -> Verdict {
+  // **Unusual or out of spec.**
+  claim (result is :out_of_spec) == any value in @signal.measurements.values {
+    value < @specification.low or value > @specification.high
+  }
+
   is_within = @signal.measurements.values.all(value => @specification.allows(value))
   if is_within { :unusual } else { :out_of_spec }
 }

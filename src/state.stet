@@ -83,7 +83,9 @@ pub State is saved_state.Stored {
     tx.guard_rule("the history is never rewritten", history_is_fixed)
 
     baselines_are_fixed = after.baselines.all_old_rows(before.baselines, _ => false)
-    tx.guard_rule("approved limits are never changed or removed", baselines_are_fixed)
+    kept_baselines =
+      tx.keeps_rule("approved limits are never changed or removed", baselines_are_fixed)
+    proved require kept_baselines
 
     baselines_look_ahead = after.baselines.all_changes(
       before.baselines,

@@ -8,10 +8,21 @@ pub type Sample = List<Value> where 2 <= it.size <= 10
 
 // The mean is rounded to six places before it's judged, so an engineer sees just what was compared.
 pub fn mean(sample: Sample) -> Value {
+  // It's within half a millionth of the exact mean.
+  claim 2 * (result.units * sample.size - sample.sum(value => value.units)).abs() <= sample.size
+
   sample.sum(value => Amount(value)).div(sample.size, :half_even)
 }
 
 pub fn range(sample: Sample) -> Spread {
+  claim every a in sample {
+    every b in sample { a - b <= result }
+  }
+
+  claim any a in sample {
+    any b in sample { a - b == result }
+  }
+
   highest = sample.max() else panic("a sample isn't empty")
   lowest = sample.min() else panic("a sample isn't empty")
   highest - lowest
