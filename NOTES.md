@@ -16,3 +16,16 @@ SPEC.md is a short brief. These are the guesses that its owner should look at fi
 4. A finding stands for as long as its pattern is in the data, and no longer. None is missed, and one that a correction breaks is withdrawn.
 5. A finding says "out-of-spec" exactly when one of its measurements is outside the specification.
 6. A confirmed result is never lost or counted twice, and only an engineer's recorded correction changes it.
+
+## Other rules
+- With a batch size of 5, results 1 to 5 are batch 1. A batch is charted once all of its results have arrived, and until then it interrupts a run or a trend. There's no way to skip a result.
+- A figure that's exactly on a limit, or a value at an end of the specification, is within it. A mean on the center line ends a run, and two equal means end a trend.
+- Means and limits are rounded to six places, with halves going to the even digit, and are compared as they're shown.
+- A chart's first baseline judges every batch from the start of its own period on, including those that have already arrived. Earlier batches are only held against the specification. The period has to begin within the chart's latest 2,500 batches. To use an older one, approve a recent one first.
+- A period isn't refused for having findings or a recalibration in it, since that's the engineer's call. One that varies too little to give limits is.
+- A correction inside a baseline period leaves the limits alone. Approving that period again then makes a new baseline.
+- A recalibration doesn't change the limits, and can't be taken back. A second one at the same result changes nothing, not even the note.
+- A run or a trend may continue into a new baseline. Each batch is compared with its own center line.
+- A finding that survives a correction keeps its number, and takes the new value and verdict. A withdrawn one keeps the values that it last stood with. If its pattern comes back, that's a new finding.
+- A rig that resends a result's original value gets OK, and doesn't undo a correction.
+- A chart's batch size and specification can't be changed, and nothing is ever deleted.
