@@ -31,48 +31,78 @@ fn simulate_machine(edit rng: random.Rng, size: Int) -> List<Int> {
   ticks
 }
 
-// A machine under test. `unsent` has the lines that its rig has yet to send, each as its first
-// number and its values.
-data Machine { model: Model, scale: Scale, unsent: List<(Int, List<Int>)> }
+// A machine under test. `readings` has all that it will ever measure, and `unsent` has the lines
+// that its rig has yet to send, each as its first number and its count of results.
+data Machine { model: Model, scale: Scale, readings: List<Int>, unsent: List<(Int, Int)> }
 
 fn Machine.new(edit rng: random.Rng, name: Str, size: Int) -> Machine {
   scale = scales[rng.below(scales.size)]
-  var values = simulate_machine(edit rng, size).map(ticks => scale.value(ticks))
-  var unsent = List<(Int, List<Int>)>(), next = 1
-  while not values.is_empty() {
-    count = min(if next == 1 { 21 * size } else { 1 + rng.below(4 * size) }, values.size)
-    unsent.push((next, copy values[..count]))
-    values.remove_range(0, count)
-    next += count
+  readings = simulate_machine(edit rng, size).map(ticks => scale.value(ticks))
+  var unsent = List<(Int, Int)>(), done = 0
+  while done < readings.size {
+    count = min(if done == 0 { 21 * size } else { 1 + rng.below(4 * size) }, readings.size - done)
+    unsent.push((done + 1, count))
+    done += count
   }
 
   (low, high) = (scale.value(-10 - rng.below(4)), scale.value(10 + rng.below(4)))
-  Machine { model: Model(name, size, low, high), scale, unsent }
+  Machine { model: Model(name, size, low, high), scale, readings, unsent }
 }
 
-// Takes a random step in the model. Returns the request that should do the same, and its reply.
-fn Machine.step(edit self, edit rng: random.Rng) -> (Text, Text)? {
-  (name, size) = (@model.name, @model.size)
+// Something that a rig or an engineer asks for.
+type Step =
+  | record(first: Int, values: List<Int>)
+  | correct(number: Int, from: Int, to: Int)
+  | recalibrate(number: Int)
+  | approve(first: Int, last: Int)
+
+// Returns none if the step that was drawn can't be taken.
+fn Machine.draw_step(edit self, edit rng: random.Rng) -> Step? {
+  size = @model.size
   number = 20 * size + rng.below(25 * size) - if rng.below(5) == 0 { 19 * size } else { 0 }
-  match rng.below(10) {
-    0 => ("RECALIBRATE {name} {number} service", @model.recalibrate(number))
-    1 | 2 => {
-      (from, to) = (try @model.values.get(number), @scale.value(rng.below(31) - 15))
-      (
-        "CORRECT {name} {number} {decimal(from)} {decimal(to)} typo",
-        @model.correct(number, from, to),
-      )
-    }
+  other_value = @scale.value(rng.below(31) - 15)
+  match rng.below(12) {
+    0 => :recalibrate(number)
+    1 | 2 => :correct(number, try @model.values.get(number), other_value)
     3 => {
       first = 1 + rng.below(if @model.baselines().is_empty() { 3 } else { 20 })
-      last = first + 19 + if rng.below(2) == 0 { 0 } else { rng.below(12) }
-      ("APPROVE {name} {first} {last}", @model.approve(first, last))
+      :approve(first, first + 19 + if rng.below(2) == 0 { 0 } else { rng.below(13) - 1 })
     }
+    4 => @draw_resend(edit rng)
+    // This result may not have arrived, or may have another value.
+    5 => :correct(number, @scale.value(rng.below(5) - 2), other_value)
     else => {
       if @unsent.is_empty() { return none }
-      (first, values) = @unsent.remove(rng.below(min(@unsent.size, 2)))
-      ("RESULT {name} {first} {values.map(decimal).join(" ")}", @model.record(first, values))
+      (first, count) = @unsent.remove(rng.below(min(@unsent.size, 2)))
+      :record(first, copy @readings[first - 1..first - 1 + count])
     }
+  }
+}
+
+// Sends a stretch again that begins at a result which has arrived, and may have been corrected. It
+// can run on into new results, and sometimes has a value that the rig didn't send the first time.
+fn Machine.draw_resend(self, edit rng: random.Rng) -> Step? {
+  corrected =
+    @model.sent.keys().filter(number => @model.values.get(number) != @model.sent.get(number))
+  first = try rng.choice(if rng.below(2) == 0 { corrected } else { @model.sent.keys() })
+  var values = copy @readings[first - 1..].first_items(1 + rng.below(4 * @model.size))
+  changed = rng.below(3 * values.size)
+  if changed < values.size and @model.sent.has(first + changed) { values[changed] += 1 }
+  :record(first, values)
+}
+
+// Takes a step in the model. Returns the request that should do the same, and its reply.
+fn take_step(edit model: Model, step: Step) -> (Text, Text) {
+  name = copy model.name
+  match step {
+    :record(first, values) =>
+      ("RESULT {name} {first} {values.map(decimal).join(" ")}", model.record(first, values))
+    :correct(number, from, to) => (
+      "CORRECT {name} {number} {decimal(from)} {decimal(to)} typo",
+      model.correct(number, from, to),
+    )
+    :recalibrate(number) => ("RECALIBRATE {name} {number} service", model.recalibrate(number))
+    :approve(first, last) => ("APPROVE {name} {first} {last}", model.approve(first, last))
   }
 }
 
@@ -119,8 +149,8 @@ fn expect_same(model: Model, edit state: State) -> List<Text> {
   heads
 }
 
-// Runs two charts in one store, where one's name begins the other's. Returns the triggers and the
-// kinds of withdrawal that the run came across.
+// Runs two charts in one store, where one's name begins the other's. Returns the triggers, the
+// kinds of withdrawal and the refusals that the run came across.
 fn compare_with_model(seed: Int, sizes: (Int, Int)) -> Set<Text> {
   var rng = random.new(seed), state = State {}, seen = Set<Text>()
   var machines = [Machine(edit rng, "m", sizes.0), Machine(edit rng, "m2", sizes.1)]
@@ -131,18 +161,29 @@ fn compare_with_model(seed: Int, sizes: (Int, Int)) -> Set<Text> {
 
   // This has the trigger and the results of each finding that has been read, under its number.
   var numbered = Map<(Text, Text), Text>()
-  for second in 1..=100 {
+  for second in 1..=120 {
     edit machine = machines[rng.below(2)]
     machine.model.now = Moment.from_seconds(second)
-    (request, reply) = machine.step(edit rng) else continue
+    step = machine.draw_step(edit rng) else continue
+    (request, reply) = take_step(edit machine.model, step)
     expect send(edit state, request, machine.model.now) == reply
+
+    // A client that lost the reply sends its request again, which changes nothing.
+    if rng.below(4) == 0 {
+      repeated = send(edit state, request, machine.model.now + 1ms)
+      expect repeated == take_step(edit machine.model, step).1
+      expect repeated == reply or repeated.starts_with("OK raised=0 withdrawn=0")
+    }
+
     for head in expect_same(machine.model, edit state) {
       subject = "{field(head, 1)} {field(head, 3)}"
       expect numbered.get_or_insert((machine.model.name, field(head, 0)), subject) == subject
       seen.add(field(head, 1))
     }
 
-    if reply.starts_with("OK") and field(reply, 2) != "0" {
+    if reply.starts_with("ERR") {
+      seen.add(reply)
+    } else if field(reply, 2) != "0" {
       seen.add("withdrawn by {request.cut(' ').0}")
     }
   }
@@ -160,7 +201,11 @@ test "the findings are just the model's, over runs that reach every trigger and 
     seen.add_all(compare_with_model(100 * size + other_size, (size, other_size)))
   }
 
-  expect seen.keys().sorted() == [
+  for refusal in ["conflict", "incomplete_period", "no_result", "stale_value"] {
+    expect seen.has("ERR {refusal}")
+  }
+
+  expect seen.keys().filter(it => not it.starts_with("ERR")).sorted() == [
     "mean-above-limit",
     "mean-below-limit",
     "range-above-limit",

@@ -24,6 +24,7 @@ pub type Model {
   pub readonly size: Int,
   pub readonly low: Int,
   pub readonly high: Int,
+  pub readonly sent: Map<Int, Int> = Map(),
   pub readonly values: Map<Int, Int> = Map(),
   pub readonly history: List<Text> = [],
   pub now: Moment = Moment.epoch(),
@@ -131,12 +132,23 @@ fn Model.hits(self) -> List<Hit> {
 // ## Requests, which each return the reply that they should get
 
 pub fn Model.record(edit self, first: Int, values: [Int]) -> Text {
-  for offset, value in values { @values[first + offset] = value }
+  for offset, value in values {
+    if @sent.get(first + offset) is some(earlier) and earlier != value { return "ERR conflict" }
+  }
+
+  for offset, value in values {
+    if @sent.has(first + offset) { continue }
+    @sent[first + offset] = value
+    @values[first + offset] = value
+  }
+
   @settle()
 }
 
 pub fn Model.correct(edit self, number: Int, from: Int, to: Int) -> Text {
-  if @values.get(number) == to { return @settle() }
+  value = @values.get(number) else return "ERR no_result"
+  if value == to { return @settle() }
+  if value != from { return "ERR stale_value" }
   @values[number] = to
   @log("corrected result={number} from={decimal(from)} to={decimal(to)} note=typo")
   @settle()
@@ -150,6 +162,7 @@ pub fn Model.recalibrate(edit self, number: Int) -> Text {
 }
 
 pub fn Model.approve(edit self, first: Int, last: Int) -> Text {
+  if last - first < 19 { return "ERR bad_period" }
   var means = 0, ranges = 0, starts = first
   for batch in first..=last {
     (mean, range) = @figures(batch) else return "ERR incomplete_period"
