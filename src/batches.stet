@@ -16,6 +16,8 @@ pub fn Batch.new(size: BatchSize) -> Batch { Batch { slots: List.filled(size, no
 
 pub fn Batch.is_complete(self) -> Bool { @slots.all(slot => slot is not none) }
 
+pub fn Batch.value_at(self, position: Int) -> Value? { (try @slots.get(position))?.value }
+
 // Returns none until every result has arrived.
 pub fn Batch.sample(self) -> Sample? {
   if @is_complete() { @slots.filter_map(slot => slot?.value) } else { none }
@@ -56,14 +58,11 @@ pub fn Batch.correct(edit self, position: Size, from: Value, to: Value) -> Bool 
   true
 }
 
-// Returns whether every result of an earlier version is still here, and the same in one respect.
-pub fn Batch.keeps(self, earlier: Batch, part: fn(Reading) -> Value) -> Bool {
-  if @slots.size != earlier.slots.size { return false }
-  for position, slot in earlier.slots {
-    if slot is not none and @slots[position].map(part) != slot.map(part) { return false }
+// Returns whether every result of an earlier version is still here, as its rig sent it.
+pub fn Batch.keeps_what_was_sent(self, earlier: Batch) -> Bool {
+  @slots.size == earlier.slots.size and every position, slot in earlier.slots {
+    slot is none or @slots[position]?.sent == slot?.sent
   }
-
-  true
 }
 
 spec fn has_same_other_slots(a: Batch, b: Batch, position: Int) -> Bool {

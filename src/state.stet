@@ -1,10 +1,11 @@
 // The stored data, and the rules that every change to it has to follow.
 import server/saved_state
 import server/store
+import ./audit { corrections_are_recorded, entries_are_true }
 import ./batches { Batch }
 import ./charts { Chart, Period }
 import ./findings { Filter, Finding }
-import ./history { Entry, Event }
+import ./history { Entry }
 import ./limits { Limits }
 import ./patterns { longest_pattern }
 import ./rejection { Rejection }
@@ -64,20 +65,16 @@ pub State is saved_state.Stored {
 
     results_are_kept = after.batches.all_changes(before.batches, (_, old_batch, new_batch) => {
       earlier = old_batch else return true
-      new_batch is some(later) and later.keeps(earlier, reading => reading.sent)
+      new_batch is some(later) and later.keeps_what_was_sent(earlier)
     })
 
     tx.guard_rule("what a rig sent is never changed or removed", results_are_kept)
 
-    corrections_are_recorded = after.batches.all_changes(
-      before.batches,
-      ((name, _), old_batch, new_batch) => {
-        (some(earlier), some(later)) = (old_batch, new_batch) else return true
-        later.keeps(earlier, reading => reading.value)
-          or after.event_since(before, name) is some(:corrected(_))
-      },
+    tx.guard_rule(
+      "a value only changes with a recorded correction",
+      corrections_are_recorded(before, after),
     )
-    tx.guard_rule("a value only changes with a recorded correction", corrections_are_recorded)
+    tx.guard_rule("what the history records has happened", entries_are_true(before, after))
 
     history_is_fixed = after.history.all_old_rows(before.history, _ => false)
     tx.guard_rule("the history is never rewritten", history_is_fixed)
@@ -187,8 +184,4 @@ pub fn State.add_entry(edit self, name: Name, take entry: Entry) -> Int {
   number = @history.count_under(name) + 1
   @history.insert((name, number), entry)
   number
-}
-
-fn State.event_since(self, before: State, name: Name) -> Event? {
-  @history.get((name, before.history.count_under(name) + 1))?.event
 }

@@ -1,5 +1,7 @@
 // These tests break each rule in `State.rules` on purpose, which the commands never do.
 import ./helpers { batches_with_means, send, steady_chart }
+import ./history { Correction, Event, Recalibration, Stamp }
+import ./units { Value }
 
 // Returns the rule that an edit breaks, or "" if there's none. The chart has 30 batches and a
 // recalibration before result 1. Finding 1 is a run that was withdrawn, and 2 is one of results 43
@@ -25,6 +27,28 @@ fn add_baseline(edit state: State, starts: BatchNumber) {
   state.baselines.insert(("m", starts, 2), Baseline { ..latest, number: 2, starts })
 }
 
+fn log(edit state: State, event: Event, name: Name = "m") -> Int {
+  state.add_entry(name, Entry { stamp: Stamp { by: "ann", at: Moment.epoch() }, event })
+}
+
+fn correction(result_number: ResultNumber, from: Value, to: Value) -> Event {
+  :corrected(Correction { result_number, from, to, reason: "typo" })
+}
+
+// Changes a result of m, and nothing else.
+fn overwrite(edit state: State, number: ResultNumber, from: Value, to: Value) {
+  key = ("m", (number + 1) / 2)
+  var batch = state.batches.get(key) else Batch(2)
+  {
+    batch.record((number + 1) % 2, from)
+    _ = batch.correct((number + 1) % 2, from, to)
+  } catch _ {
+    panic("that's not its value")
+  }
+
+  state.batches.put(key, batch)
+}
+
 test "approved limits can't be edited, removed or replaced for a judged batch" {
   expect rule_broken_by(state => {
     _ = state.baselines.update(("m", 1, 1), baseline => { baseline.limits.upper = 9 })
@@ -43,6 +67,45 @@ test "a result can't be removed, or changed off the record" {
       panic("it's -1")
     }
   }).contains("recorded correction")
+}
+
+test "a correction's entry has to name the chart, the result and both of its values" {
+  expect rule_broken_by(state => {
+    overwrite(edit state, 1, -1, 0)
+    _ = log(edit state, correction(1, -1, 0))
+  }) == ""
+
+  (name, event) = each<(Name, Event)>(
+    ("n", correction(1, -1, 0)),
+    ("m", correction(2, -1, 0)),
+    ("m", correction(3, -1, 0)),
+    ("m", correction(1, -2, 0)),
+    ("m", correction(1, -1, 2)),
+    ("m", :approved(1)),
+  )
+  expect rule_broken_by(state => {
+    overwrite(edit state, 1, -1, 0)
+    _ = log(edit state, event, name)
+  }).contains("recorded correction")
+}
+
+test "one entry doesn't cover a second result, even one that has just arrived" {
+  (number, from) = each<(ResultNumber, Value)>((2, 1), (39, -1), (99, -1))
+  expect rule_broken_by(state => {
+    overwrite(edit state, 1, -1, 0)
+    overwrite(edit state, number, from, 0)
+    _ = log(edit state, correction(1, -1, 0))
+  }).contains("recorded correction")
+}
+
+test "the history can't record a correction or a recalibration that wasn't carried out" {
+  event = each<Event>(
+    correction(1, -1, 0),
+    correction(1, 0, -1),
+    correction(99, 0, 1),
+    :recalibrated(Recalibration { before_result: 50, note: "new lens" }),
+  )
+  expect rule_broken_by(state => { _ = log(edit state, event) }).contains("has happened")
 }
 
 test "a standing run can't span a recalibration, whichever is saved second" {
