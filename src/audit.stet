@@ -41,6 +41,36 @@ pub fn entries_are_true(before: State, after: State) -> Bool {
   })
 }
 
+// A verdict is worked out from the finding's own copy of the specification, so that has to be the
+// chart's. Its batch has to be the stored one that it ends in, since that's how it's found again.
+pub fn new_findings_fit(before: State, after: State) -> Bool {
+  after.findings.all_changes(before.findings, ((name, _), old_finding, new_finding) => {
+    (none, some(finding)) = (old_finding, new_finding) else return true
+    chart = after.charts.get(name) else return false
+    last = ResultNumber.of(finding.signal.measurements.last()) else return false
+    finding.matches(:standing)
+      and finding.specification == chart.specification
+      and finding.batch == chart.batch_of(last)
+      and after.batches.has((name, finding.batch))
+  })
+}
+
+// The cause is a new entry in the history, for a correction or a recalibration among the finding's
+// own results.
+pub fn withdrawals_have_causes(before: State, after: State) -> Bool {
+  after.findings.all_changes(before.findings, ((name, _), _, row) => {
+    finding = row else return true
+    cause = finding.withdrawn_by else return true
+    if before.history.has((name, cause)) { return false }
+    (first, last) = (finding.signal.measurements.first, finding.signal.measurements.last())
+    match after.history.get((name, cause))?.event {
+      some(:corrected(correction)) => first <= correction.result_number <= last
+      some(:recalibrated(recalibration)) => first < recalibration.before_result <= last
+      some(:created) | some(:approved(_)) | none => false
+    }
+  })
+}
+
 fn new_events(before: State, after: State, name: Name) -> List<Event> {
   newer = after.history.all().under(name).after((name, before.history.count_under(name)))
   newer.values().map(entry => entry.event)

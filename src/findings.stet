@@ -49,6 +49,17 @@ pub fn Finding.verdict(self) -> Verdict {
   if is_within { :unusual } else { :out_of_spec }
 }
 
+// A standing finding may take new values for its results, or be withdrawn as it is. Nothing else
+// about a finding ever changes.
+pub fn Finding.may_become(self, later: Finding) -> Bool {
+  if @withdrawn_by is not none { return false }
+  if later.withdrawn_by is not none { return Finding { ..later, withdrawn_by: none } == self }
+
+  later.signal.is_same_as(@signal)
+    and later.signal.measurements.values.size == @signal.measurements.values.size
+    and Finding { ..later, signal: @signal } == self
+}
+
 // The lists of findings that an engineer can ask for.
 pub type Filter = standing | out_of_spec | withdrawn
 

@@ -1,7 +1,9 @@
 // The stored data, and the rules that every change to it has to follow.
 import server/saved_state
 import server/store
-import ./audit { corrections_are_recorded, entries_are_true }
+import ./audit {
+  corrections_are_recorded, entries_are_true, new_findings_fit, withdrawals_have_causes,
+}
 import ./batches { Batch }
 import ./charts { Chart, Period }
 import ./findings { Filter, Finding }
@@ -96,12 +98,12 @@ pub State is saved_state.Stored {
       before.findings,
       (_, old_finding, new_finding) => {
         earlier = old_finding else return true
-        earlier.matches(:standing)
-          and new_finding is some(later)
-          and later.signal.is_same_as(earlier.signal)
+        new_finding is some(later) and earlier.may_become(later)
       },
     )
     tx.guard_rule("a finding keeps its results, and a withdrawal is final", findings_are_kept)
+    tx.guard_rule("a new finding stands, and fits its chart", new_findings_fit(before, after))
+    tx.guard_rule("a withdrawal names what caused it", withdrawals_have_causes(before, after))
 
     recalibrations_are_fixed = after.recalibrations.all_old_rows(before.recalibrations, _ => false)
     tx.guard_rule("a recalibration is never changed or removed", recalibrations_are_fixed)

@@ -1,17 +1,19 @@
 // These tests break each rule in `State.rules` on purpose, which the commands never do.
+import ./charts { Specification }
 import ./helpers { batches_with_means, send, steady_chart }
 import ./history { Correction, Event, Recalibration, Stamp }
 import ./units { Value }
 
 // Returns the rule that an edit breaks, or "" if there's none. The chart has 30 batches and a
-// recalibration before result 1. Finding 1 is a run that was withdrawn, and 2 is one of results 43
-// to 60.
+// recalibration before result 5. Finding 1 is a run that was withdrawn, and 2 is one of results 43
+// to 60. The history's last entry, 5, corrected result 50.
 fn rule_broken_by(make_edit: fn(edit State)) -> Text {
   var before = steady_chart()
   for line in [
     batches_with_means(21, List.filled(10, 0.5)),
     "CORRECT m 42 1.5 0 typo",
-    "RECALIBRATE m 1 new",
+    "RECALIBRATE m 5 new",
+    "CORRECT m 50 1.5 2 typo",
   ] {
     expect send(edit before, line).starts_with("OK")
   }
@@ -40,13 +42,25 @@ fn overwrite(edit state: State, number: ResultNumber, from: Value, to: Value) {
   key = ("m", (number + 1) / 2)
   var batch = state.batches.get(key) else Batch(2)
   {
-    batch.record((number + 1) % 2, from)
+    if batch.value_at((number + 1) % 2) is none { batch.record((number + 1) % 2, from) }
     _ = batch.correct((number + 1) % 2, from, to)
   } catch _ {
     panic("that's not its value")
   }
 
   state.batches.put(key, batch)
+}
+
+fn recalibrate(edit state: State, before_result: ResultNumber) -> Int {
+  entry = log(edit state, :recalibrated(Recalibration { before_result, note: "new lens" }))
+  state.recalibrations.put(("m", before_result), entry)
+  entry
+}
+
+fn the_run(state: State) -> Finding { state.findings.get(("m", 2)) else panic("there are two") }
+
+fn edit_the_run(edit state: State, make_edit: fn(edit Finding)) {
+  _ = state.findings.update(("m", 2), finding => make_edit(edit finding))
 }
 
 test "approved limits can't be edited, removed or replaced for a judged batch" {
@@ -112,9 +126,10 @@ test "a standing run can't span a recalibration, whichever is saved second" {
   expect rule_broken_by(state => state.recalibrations.put(("m", each(44, 60)), 1)).contains("spans")
   expect rule_broken_by(state => state.recalibrations.put(("m", each(43, 61)), 1)) == ""
   expect rule_broken_by(state => {
-    var finding = state.findings.get(("m", 2)) else panic("there are two")
-    state.recalibrations.put(("m", 100), 1)
-    finding.signal.measurements.first = 99
+    // This run begins before the chart's recalibration at result 5, and ends after it.
+    var finding = the_run(state)
+    finding.signal.measurements.first = 3
+    finding.batch = 10
     state.add_finding("m", finding)
   }).contains("spans")
 }
@@ -130,9 +145,68 @@ test "a finding can't be removed, moved to other results or brought back" {
   }).contains("a finding keeps")
 }
 
+test "a finding keeps its trigger, its count of results, its batch, its specification and its time" {
+  part = each(0..6)
+  expect rule_broken_by(state => edit_the_run(edit state, finding => match part {
+    0 => finding.signal.trigger = :pattern(:run_below)
+    1 => finding.signal.measurements.values.truncate(16)
+    2 => finding.signal.measurements.values.push(1)
+    3 => finding.batch = 29
+    4 => finding.specification = Specification { low: -10, high: 1 }
+    else => finding.raised += 1s
+  })).contains("a finding keeps")
+}
+
+test "a finding is withdrawn with the values that it last stood with" {
+  expect rule_broken_by(state => {
+    cause = recalibrate(edit state, 50)
+    edit_the_run(edit state, finding => {
+      finding.withdrawn_by = cause
+      finding.signal.measurements.values[0] = 7
+    })
+  }).contains("a finding keeps")
+}
+
+test "a new finding can't be withdrawn already, or have another specification or batch" {
+  part = each(0..4)
+  expect rule_broken_by(state => {
+    var finding = the_run(state)
+    match part {
+      0 => finding.withdrawn_by = 3
+      1 => finding.specification = Specification { low: -10, high: 11 }
+      2 => finding.batch = 29
+      else => {
+        finding.signal.measurements.first = 45
+        finding.batch = 31  // It would end in this one, which has no results.
+      }
+    }
+
+    state.add_finding("m", finding)
+  }).contains("fits its chart")
+}
+
+test "a withdrawal has to name a new entry that's about the finding's results" {
+  (before_result, is_inside) = each((43, false), (44, true), (60, true), (61, false))
+  broken = rule_broken_by(state => {
+    cause = recalibrate(edit state, before_result)
+    edit_the_run(edit state, finding => { finding.withdrawn_by = cause })
+  })
+
+  expect if is_inside { broken == "" } else { broken.contains("what caused it") }
+}
+
+test "a withdrawal can't name an old entry, a correction of another result or a missing entry" {
+  cause = each(5, 6, 7)
+  expect rule_broken_by(state => {
+    overwrite(edit state, 42, 0, -1)
+    expect log(edit state, correction(42, 0, -1)) == 6
+    edit_the_run(edit state, finding => { finding.withdrawn_by = cause })
+  }).contains("what caused it")
+}
+
 test "charts, recalibrations and the history can't be removed" {
   expect rule_broken_by(state => state.charts.remove("m")).contains("a chart's")
-  expect rule_broken_by(state => state.recalibrations.remove(("m", 1)))
+  expect rule_broken_by(state => state.recalibrations.remove(("m", 5)))
     .contains("a recalibration is")
   expect rule_broken_by(state => state.history.remove(("m", 1))).contains("history")
 }
