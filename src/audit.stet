@@ -1,8 +1,12 @@
 // The checks in `State.rules` that compare one table with another. Each reads only the rows near
 // those that changed. None calls the code in commands.stet or review.stet, whose work it checks.
+import ./batches { Batch }
+import ./charts { Chart }
+import ./findings { Signal }
 import ./history { Event }
+import ./patterns { Measurements, Pattern, Point, longest_pattern }
 import ./state { State }
-import ./units { Name, ResultNumber, Value }
+import ./units { BatchNumber, Name, ResultNumber, Value }
 
 // Each value that changed has a new entry in its chart's history, which names that result and its
 // old and new values. A result that has just arrived starts with the value that was sent.
@@ -68,6 +72,122 @@ pub fn withdrawals_have_causes(before: State, after: State) -> Bool {
       some(:recalibrated(recalibration)) => first < recalibration.before_result <= last
       some(:created) | some(:approved(_)) | none => false
     }
+  })
+}
+
+// Wherever the change could have had an effect, the standing findings are just those that the data
+// calls for, once each and with the present values of their results.
+pub fn findings_match_data(before: State, after: State) -> Bool {
+  affected_stretches(before, after).all(stretch => stretch_matches_data(after, stretch))
+}
+
+// A finding isn't withdrawn just to be raised again under another number.
+pub fn withdrawn_patterns_are_gone(before: State, after: State) -> Bool {
+  after.findings.all_changes(before.findings, ((name, _), _, row) => {
+    finding = row else return true
+    finding.matches(:standing)
+      or not after.standing_findings(name, finding.batch)
+        .any(((_, other)) => other.signal.is_same_as(finding.signal))
+  })
+}
+
+// A chart's batches from `first` through `last`, some of which may have no results.
+data Stretch { name: Name, first: BatchNumber, last: Int }
+
+// Returns the batches at which a finding could have begun, changed or ceased to hold, each once.
+// This goes by the rows that changed, whichever command changed them.
+fn affected_stretches(before: State, after: State) -> List<Stretch> {
+  var stretches = List<Stretch>()
+  _ = after.batches.all_changes(before.batches, ((name, number), _, _) => {
+    stretches.push(Stretch { name, first: number, last: number + longest_pattern - 1 })
+    true
+  })
+
+  _ = after.recalibrations.all_changes(before.recalibrations, ((name, result_number), _, _) => {
+    number = (after.charts.get(name) else return true).batch_of(result_number)
+    stretches.push(Stretch { name, first: number, last: number + longest_pattern - 1 })
+    true
+  })
+
+  _ = after.baselines.all_changes(before.baselines, ((name, starts, _), _, _) => {
+    last = after.last_complete_batch(name)
+    if starts <= last { stretches.push(Stretch { name, first: starts, last }) }
+    true
+  })
+
+  _ = after.findings.all_changes(before.findings, ((name, _), _, row) => {
+    number = row?.batch else return true
+    stretches.push(Stretch { name, first: number, last: number })
+    true
+  })
+
+  merge(stretches)
+}
+
+// Joins the stretches that overlap or touch.
+fn merge(take stretches: List<Stretch>) -> List<Stretch> {
+  stretches.sort_by(stretch => (stretch.name[..], stretch.first))
+  var merged = List<Stretch>()
+  for stretch in take stretches {
+    if merged.last() is some(latest)
+        and latest.name == stretch.name
+        and stretch.first <= latest.last + 1 {
+      merged[merged.size - 1].last = max(latest.last, stretch.last)
+    } else {
+      merged.push(stretch)
+    }
+  }
+
+  merged
+}
+
+// Reads the stretch in one pass, starting early enough for a pattern that ends at its first batch.
+fn stretch_matches_data(state: State, stretch: Stretch) -> Bool {
+  Stretch { name, first, last } = stretch
+  chart = state.charts.get(name) else return false
+  var points = List<Point>()
+  for row in state.batches.all().from((name, first - longest_pattern + 1)).through((name, last)) {
+    (number, batch) = (row.key().1, row.value())
+    if batch.sample() is some(sample) and state.baseline_for(name, number) is some(baseline) {
+      if points.size == longest_pattern { _ = points.remove(0) }
+      points.push(Point { first: chart.first_result_of(number), sample, limits: baseline.limits })
+    } else {
+      points.clear()
+    }
+
+    if number < first { continue }
+    expected = outliers(chart, number, batch) + patterns_in(state, name, points)
+    standing = state.standing_findings(name, number)
+
+    // The expected signals are all different, so this leaves no room for an extra finding.
+    is_same = standing.size == expected.size
+      and expected.all(signal => standing.any(((_, finding)) => finding.signal == signal))
+    if not is_same { return false }
+  }
+
+  true
+}
+
+fn outliers(chart: Chart, number: BatchNumber, batch: Batch) -> List<Signal> {
+  var signals = List<Signal>()
+  for position in 0..chart.batch_size {
+    value = batch.value_at(position) else continue
+    if chart.specification.low <= value <= chart.specification.high { continue }
+    measurements = Measurements { first: chart.first_result_of(number) + position, values: [value] }
+    signals.push(Signal { trigger: :outside_specification, measurements })
+  }
+
+  signals
+}
+
+// Returns the patterns that end at the last of the points.
+fn patterns_in(state: State, name: Name, points: [Point]) -> List<Signal> {
+  latest = points.last() else return []
+  end = latest.first + latest.sample.size - 1
+  recalibrations = state.recalibrations_between(name, points[0].first, end)
+  Pattern.all.filter_map(pattern => Signal {
+    trigger: :pattern(pattern),
+    measurements: try patterns.find(pattern, points, recalibrations),
   })
 }
 

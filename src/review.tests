@@ -126,3 +126,10 @@ test "another chart's recalibration interrupts nothing" {
 
   expect send(edit state, batches_with_means(21, List.filled(9, 0.5))) == "OK raised=1 withdrawn=0"
 }
+
+test "patterns are found and withdrawn at the highest result numbers" {
+  var state = steady_chart()
+  expect send(edit state, "RESULT m 999999999999983{" 1".repeat(18)}") == "OK raised=1 withdrawn=0"
+  expect standing(state) == ["1 run-above-center unusual 999999999999983..1000000000000000"]
+  expect send(edit state, "RECALIBRATE m 1000000000000000 new lens") == "OK raised=0 withdrawn=1"
+}

@@ -1,9 +1,7 @@
 // The stored data, and the rules that every change to it has to follow.
 import server/saved_state
 import server/store
-import ./audit {
-  corrections_are_recorded, entries_are_true, new_findings_fit, withdrawals_have_causes,
-}
+import ./audit
 import ./batches { Batch }
 import ./charts { Chart, Period }
 import ./findings { Filter, Finding }
@@ -74,9 +72,9 @@ pub State is saved_state.Stored {
 
     tx.guard_rule(
       "a value only changes with a recorded correction",
-      corrections_are_recorded(before, after),
+      audit.corrections_are_recorded(before, after),
     )
-    tx.guard_rule("what the history records has happened", entries_are_true(before, after))
+    tx.guard_rule("what the history records has happened", audit.entries_are_true(before, after))
 
     history_is_fixed = after.history.all_old_rows(before.history, _ => false)
     tx.guard_rule("the history is never rewritten", history_is_fixed)
@@ -102,8 +100,8 @@ pub State is saved_state.Stored {
       },
     )
     tx.guard_rule("a finding keeps its results, and a withdrawal is final", findings_are_kept)
-    tx.guard_rule("a new finding stands, and fits its chart", new_findings_fit(before, after))
-    tx.guard_rule("a withdrawal names what caused it", withdrawals_have_causes(before, after))
+    tx.guard_rule("a new finding stands, and fits its chart", audit.new_findings_fit(before, after))
+    tx.guard_rule("a withdrawal names what caused it", audit.withdrawals_have_causes(before, after))
 
     recalibrations_are_fixed = after.recalibrations.all_old_rows(before.recalibrations, _ => false)
     tx.guard_rule("a recalibration is never changed or removed", recalibrations_are_fixed)
@@ -127,6 +125,15 @@ pub State is saved_state.Stored {
     tx.guard_rule(
       "no run or trend spans a recalibration",
       findings_are_clear and recalibrations_are_clear,
+    )
+
+    tx.guard_rule(
+      "the standing findings are just those in the data",
+      audit.findings_match_data(before, after),
+    )
+    tx.guard_rule(
+      "a finding is only withdrawn once its pattern is gone",
+      audit.withdrawn_patterns_are_gone(before, after),
     )
   }
 }

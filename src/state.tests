@@ -1,6 +1,7 @@
 // These tests break each rule in `State.rules` on purpose, which the commands never do.
 import ./charts { Specification }
-import ./helpers { batches_with_means, send, steady_chart }
+import ./findings { Trigger }
+import ./helpers { batches_with_means, send, state_after, steady_chart, steady_start }
 import ./history { Correction, Event, Recalibration, Stamp }
 import ./units { Value }
 
@@ -18,6 +19,10 @@ fn rule_broken_by(make_edit: fn(edit State)) -> Text {
     expect send(edit before, line).starts_with("OK")
   }
 
+  rule_broken_in(before, make_edit)
+}
+
+fn rule_broken_in(before: State, make_edit: fn(edit State)) -> Text {
   var after = copy before, tx = saved_state.fake_tx("", Moment.epoch())
   make_edit(edit after)
   saved_state.run_rules(before, after, edit tx)
@@ -202,6 +207,73 @@ test "a withdrawal can't name an old entry, a correction of another result or a 
     expect log(edit state, correction(42, 0, -1)) == 6
     edit_the_run(edit state, finding => { finding.withdrawn_by = cause })
   }).contains("what caused it")
+}
+
+const out_of_step = "the standing findings are just those in the data"
+
+test "a standing finding can't keep a value that was corrected, whether or not its pattern is left" {
+  (number, from) = each<(ResultNumber, Value)>((43, -0.5), (52, 1.5), (60, 1.5))
+  to: Value = from + each<Value>(0.000001, -1)
+  expect rule_broken_by(state => {
+    overwrite(edit state, number, from, to)
+    _ = log(edit state, correction(number, from, to))
+  }) == out_of_step
+}
+
+test "a finding can't be given a value that its result doesn't have" {
+  expect rule_broken_by(state => edit_the_run(edit state, finding => {
+    finding.signal.measurements.values[each(0, 17)] = 1
+  })) == out_of_step
+}
+
+test "a finding can't be made up, or raised twice" {
+  trigger = each<Trigger>(:pattern(:run_above), :pattern(:run_below), :outside_specification)
+  expect rule_broken_by(state => {
+    var finding = the_run(state)
+    finding.signal.trigger = trigger
+    state.add_finding("m", finding)
+  }) == out_of_step
+}
+
+test "a result can't be saved without the finding that it calls for" {
+  expect rule_broken_by(state => overwrite(edit state, 99, 10, 10)) == ""
+  expect rule_broken_by(state => overwrite(edit state, 99, 11, 11)) == out_of_step
+
+  // This batch is beyond a limit, and the next one continues the run.
+  (first, value) = each<(ResultNumber, Value)>((99, 4), (61, 1))
+  expect rule_broken_by(state => {
+    for number in first..=first + 1 { overwrite(edit state, number, value, value) }
+  }) == out_of_step
+}
+
+test "a late batch can't be saved without the run that it completes eight batches later" {
+  var before = steady_chart()
+  expect send(edit before, batches_with_means(22, List.filled(8, 0.5))) == "OK raised=0 withdrawn=0"
+  expect rule_broken_in(before, state => {
+    for number in 41..=42 { overwrite(edit state, number, 1, 1) }
+  }) == out_of_step
+}
+
+test "a first baseline can't be saved without the findings in the batches that it judges" {
+  approved = steady_chart().latest_baseline("m") else panic("the chart has a baseline")
+  (mean, rule) = each((3.0, ""), (5.0, out_of_step))
+  start = steady_start()
+  before = state_after([start[0], start[1], batches_with_means(500, [mean])])
+  expect rule_broken_in(before, state => state.baselines.insert(("m", 1, 1), approved)) == rule
+}
+
+test "a finding whose pattern survives a correction can't be withdrawn, even to be raised again" {
+  is_raised_again = each(false, true)
+  broken = rule_broken_by(state => {
+    overwrite(edit state, 60, 1.5, 2)
+    cause = log(edit state, correction(60, 1.5, 2))
+    var updated = the_run(state)
+    updated.signal.measurements.values[17] = 2
+    edit_the_run(edit state, finding => { finding.withdrawn_by = cause })
+    if is_raised_again { state.add_finding("m", updated) }
+  })
+
+  expect if is_raised_again { broken.contains("pattern is gone") } else { broken == out_of_step }
 }
 
 test "charts, recalibrations and the history can't be removed" {
