@@ -54,12 +54,14 @@ fn record(
 ) -> Tally {
   chart = state.chart(name)
   last = ResultNumber.of(first + values.size - 1) else fail Rejection.bad_number
-  for offset, value in values {
-    number = first + offset
-    key = (name, chart.batch_of(number))
-    var batch = state.batches.get(key) else Batch(chart.batch_size)
-    batch.record(chart.position_of(number), value)
-    state.batches.put(key, batch)
+  for batch_number in chart.batch_of(first)..=chart.batch_of(last) {
+    start = chart.first_result_of(batch_number)
+    var batch = state.batches.get((name, batch_number)) else Batch(chart.batch_size)
+    for number in max(first, start)..=min(last, start + chart.batch_size - 1) {
+      batch.record(chart.position_of(number), values[number - first])
+    }
+
+    state.batches.put((name, batch_number), batch)
   }
 
   update_findings(edit state, name, chart.batch_of(first), chart.batch_of(last), now)

@@ -62,6 +62,22 @@ def approve_the_largest_backlog(ann):
     assert ann.timed("RECALIBRATE climb 20001 " + "x" * 4_000) == "OK raised=0 withdrawn=13"
 
 
+# Nearly every batch ends four patterns, and has ten results that are outside the specification. All of
+# those findings are checked against the data before the approval is saved.
+def approve_the_most_findings(ann):
+    ann.ask("CHART worst 10 0 1")
+    for first in range(1, 25_001, 200):
+        values = (n * 10 if n <= 200 else n * 1_000 for n in range(first, first + 200))
+        ann.ask(f"RESULT worst {first} {' '.join(map(str, values))}")
+
+    # The period's center is between batches 10 and 11, and every mean is over 27.72 from it.
+    means, ranges, runs, trends = 2_500, 2_500 - 20, (10 - 8) + (2_490 - 8), 2_500 - 5
+    raised = means + ranges + runs + trends
+    reply = ann.timed("APPROVE worst 1 20")
+    assert reply.startswith(f"OK raised={raised} "), reply
+    assert f" standing={25_000 + raised} " in ann.ask("STATUS worst")
+
+
 def send_the_longest_line(ann):
     ann.ask("CHART wild 2 0 1")
     ann.ask("RESULT wild 1" + " 0 1" * 20)
@@ -91,6 +107,7 @@ server = start_server()
 try:
     ann = Client(ENGINEER)
     approve_the_largest_backlog(ann)
+    approve_the_most_findings(ann)
     send_the_longest_line(ann)
     send_from_many_rigs(ann)
     confirmed = ann.timed("CHARTS")
