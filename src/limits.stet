@@ -1,6 +1,6 @@
 // Works out the control limits of a mean and range (X-bar and R) chart from a baseline period.
 import ./rejection { Rejection }
-import ./statistics { Sample, mean, range }
+import ./statistics { Sample, Spread, mean, range, rounded }
 import ./units { Amount, BatchSize }
 
 // Limits from fewer batches are too uncertain to judge by, as the textbooks agree.
@@ -37,8 +37,36 @@ table factors(size: BatchSize) -> Factors {
 pub fn Limits.from_baseline(size: BatchSize, samples: [Sample]) -> Limits {
   require min_baseline_batches <= samples.size <= max_baseline_batches
 
-  center = samples.sum(sample => Amount(mean(sample))).div(samples.size, :half_even)
-  mean_range = samples.sum(sample => Amount(range(sample))).div(samples.size, :half_even)
+  // **The textbook's limits,** with each step rounded to six places.
+  claim if succeeds {
+    result.center.units == mean_of_means(samples)
+      and result.upper.units == result.center.units + times_mean_range(factors(size).a2, samples)
+      and result.lower.units == result.center.units - times_mean_range(factors(size).a2, samples)
+      and result.range_lower.units == times_mean_range(factors(size).d3, samples)
+      and result.range_upper.units == times_mean_range(factors(size).d4, samples)
+  }
+
+  // **A period is only refused if its limits would have no width.**
+  claim fails == (times_mean_range(factors(size).a2, samples) == 0)
+
+  // **A steady machine raises no alarm.** The period's own mean range is inside the range limits.
+  claim if succeeds {
+    result.range_lower.units < mean_of_ranges(samples) < result.range_upper.units
+  }
+
+  // **No period is too extreme.**
+  claim never panics
+
+  center = average(samples.sum(sample => Amount(mean(sample))), samples.size)
+  mean_range = average(samples.sum(sample => Amount(range(sample))), samples.size)
+  prove center.units == mean_of_means(samples)
+  prove mean_range.units == mean_of_ranges(samples)
+  prove samples.sum(sample => range(sample).units) <= 2_000_000_000_000_000 * samples.size by {
+    sum_bounds(samples, sample => range(sample).units, 0, 2_000_000_000_000_000)
+  }
+
+  prove -2_000_000_000 <= center <= 2_000_000_000
+  prove 0 <= mean_range <= 2_000_000_000
   Factors { a2, d3, d4 } = factors(size)
   margin = scale(mean_range, a2)
   if margin == 0 { fail Rejection.flat_baseline }
@@ -51,6 +79,39 @@ pub fn Limits.from_baseline(size: BatchSize, samples: [Sample]) -> Limits {
   }
 }
 
-fn scale(mean_range: Amount, factor: Factor) -> Amount {
+fn average(total: Amount, count: Int) -> Amount {
+  require count > 0
+  claim result.units == rounded(total.units, count)
+  claim if total.units.abs() <= 2_000_000_000_000_000 * count { result.abs() <= 2_000_000_000 }
+
+  total.div(count, :half_even)
+}
+
+fn scale(mean_range: Spread, factor: Factor) -> Amount {
+  require 0 <= factor < 4
+  claim 0 <= result <= 8_000_000_000
+  claim never panics
+  claim result.units == rounded(factor.units * mean_range.units, 1_000)
+
   mean_range.mul(factor, :half_even) else panic("an Amount holds thousands of times any range")
+}
+
+// ## The formulas in exact arithmetic, in millionths, which only the claims use
+
+spec fn mean_of_means(samples: [Sample]) -> Int {
+  require samples.size > 0
+
+  rounded(samples.sum(sample => mean(sample).units), samples.size)
+}
+
+spec fn mean_of_ranges(samples: [Sample]) -> Int {
+  require samples.size > 0
+
+  rounded(samples.sum(sample => range(sample).units), samples.size)
+}
+
+spec fn times_mean_range(factor: Factor, samples: [Sample]) -> Int {
+  require samples.size > 0
+
+  rounded(factor.units * mean_of_ranges(samples), 1_000)
 }

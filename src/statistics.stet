@@ -10,6 +10,7 @@ pub type Sample = List<Value> where 2 <= it.size <= 10
 pub fn mean(sample: Sample) -> Value {
   // It's within half a millionth of the exact mean.
   claim 2 * (result.units * sample.size - sample.sum(value => value.units)).abs() <= sample.size
+  claim result.units == rounded(sample.sum(value => value.units), sample.size)
 
   sample.sum(value => Amount(value)).div(sample.size, :half_even)
 }
@@ -26,6 +27,16 @@ pub fn range(sample: Sample) -> Spread {
   highest = sample.max() else panic("a sample isn't empty")
   lowest = sample.min() else panic("a sample isn't empty")
   highest - lowest
+}
+
+// The whole number that's nearest to a fraction, with a half going to the even one.
+pub spec fn rounded(numerator: Int, denominator: Int) -> Int {
+  require denominator > 0
+
+  down = numerator.floor_div(denominator)
+  twice_left = 2 * (numerator - down * denominator)
+  is_up = twice_left > denominator or (twice_left == denominator and down % 2 != 0)
+  if is_up { down + 1 } else { down }
 }
 
 expect mean([1, 2, 2]) == 1.666667
