@@ -20,6 +20,11 @@ pub fn Batch.value_at(self, position: Int) -> Value? { (try @slots.get(position)
 
 // Returns none until every result has arrived.
 pub fn Batch.sample(self) -> Sample? {
+  claim (result is none) == any slot in @slots { slot is none }
+  claim if result is some(values) {
+    values.size == @slots.size and every i in 0..values.size { @slots[i]?.value == values[i] }
+  }
+
   if @is_complete() { @slots.filter_map(slot => slot?.value) } else { none }
 }
 

@@ -79,7 +79,7 @@ fn has_shape(pattern: Pattern, window: [Point]) -> Bool {
 
 // ## The rules as an engineer would state them, which only the claims use
 
-spec fn batches_needed(pattern: Pattern) -> Int {
+pub spec fn batches_needed(pattern: Pattern) -> Int {
   match pattern {
     :mean_high | :mean_low | :range_high | :range_low => 1
     :run_above | :run_below => 9
@@ -87,13 +87,13 @@ spec fn batches_needed(pattern: Pattern) -> Int {
   }
 }
 
-spec fn occurs(pattern: Pattern, points: [Point], recalibrations: [ResultNumber]) -> Bool {
+pub spec fn occurs(pattern: Pattern, points: [Point], recalibrations: [ResultNumber]) -> Bool {
   if points.size < batches_needed(pattern) { return false }
   batches = points[points.size - batches_needed(pattern)..]
   looks_like(pattern, batches) and (batches.size == 1 or is_one_stretch(batches, recalibrations))
 }
 
-spec fn looks_like(pattern: Pattern, batches: [Point]) -> Bool {
+pub spec fn looks_like(pattern: Pattern, batches: [Point]) -> Bool {
   require batches.size > 0
 
   latest = batches[batches.size - 1]
@@ -114,7 +114,7 @@ spec fn looks_like(pattern: Pattern, batches: [Point]) -> Bool {
 }
 
 // No result is missing between the batches, and the machine wasn't recalibrated among them.
-spec fn is_one_stretch(batches: [Point], recalibrations: [ResultNumber]) -> Bool {
+pub spec fn is_one_stretch(batches: [Point], recalibrations: [ResultNumber]) -> Bool {
   require batches.size > 0
 
   end = batches[0].first + batches.sum(point => point.sample.size)

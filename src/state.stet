@@ -162,6 +162,11 @@ pub fn State.baseline_for(self, name: Name, batch: BatchNumber) -> Baseline? {
 
 // Returns those whose first result after them is in that range.
 pub fn State.recalibrations_between(self, name: Name, first: Int, last: Int) -> List<ResultNumber> {
+  claim every number: ResultNumber {
+    result.has(number)
+      == (first <= number <= last and @recalibrations.row((name, number)) is not none)
+  }
+
   @recalibrations.all().from((name, first)).through((name, last)).keys().map(key => key.1)
 }
 
