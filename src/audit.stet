@@ -13,22 +13,15 @@ import ./units { BatchNumber, Name, ResultNumber, Value }
 pub fn corrections_are_recorded(before: State, after: State) -> Bool {
   after.batches.all_changes(before.batches, ((name, number), old_batch, new_batch) => {
     batch = new_batch else return true
-    chart = after.charts.get(name) else return false
-    for position, slot in batch.slots {
-      reading = slot else continue
-      from = old_batch?.value_at(position) else reading.sent
-      if reading.value == from { continue }
-      is_recorded = new_events(before, after, name).any(event => {
-        event is :corrected(correction)
+    every position, slot in batch.slots {
+      from = old_batch?.value_at(position) else slot?.sent
+      slot?.value == from
+        or (new_event(before, after, name) is some(:corrected(correction))
+          and after.charts.get(name) is some(chart)
           and correction.result_number == chart.first_result_of(number) + position
-          and correction.from == from
-          and correction.to == reading.value
-      })
-
-      if not is_recorded { return false }
+          and from == correction.from
+          and slot?.value == correction.to)
     }
-
-    true
   })
 }
 
@@ -191,9 +184,9 @@ fn patterns_in(state: State, name: Name, points: [Point]) -> List<Signal> {
   })
 }
 
-fn new_events(before: State, after: State, name: Name) -> List<Event> {
-  newer = after.history.all().under(name).after((name, before.history.count_under(name)))
-  newer.values().map(entry => entry.event)
+// No command adds more than one entry.
+fn new_event(before: State, after: State, name: Name) -> Event? {
+  after.history.get((name, before.history.count_under(name) + 1))?.event
 }
 
 fn value_of(state: State, name: Name, number: ResultNumber) -> Value? {

@@ -1,6 +1,6 @@
 // The commands that write. Each one edits a draft of the State, which is discarded if the command
 // is rejected. Each is also safe to send again, for a client that lost the reply.
-import ./batches { Batch }
+import ./batches { Batch, Reading }
 import ./charts { Chart, Period }
 import ./history { Correction, Entry, Recalibration, Stamp }
 import ./limits { Limits, max_baseline_batches, min_baseline_batches }
@@ -8,8 +8,8 @@ import ./protocol { Command }
 import ./queries
 import ./rejection { Rejection }
 import ./review { Tally, update_findings }
-import ./state { Baseline, State }
-import ./units { BatchNumber, Name, ResultNumber, Value }
+import ./state { Baseline, BatchKey, State }
+import ./units { BatchNumber, Name, ResultNumber, Value, max_number }
 
 // A first baseline reviews all the batches since its start in one change, which other writers wait
 // for. A batch can end four patterns, so this keeps the change to 10,000 rows.
@@ -54,17 +54,48 @@ fn record(
 ) -> Tally {
   chart = state.chart(name)
   last = ResultNumber.of(first + values.size - 1) else fail Rejection.bad_number
-  for batch_number in chart.batch_of(first)..=chart.batch_of(last) {
+  save_results(edit state, name, chart, first, values)
+  update_findings(edit state, name, chart.batch_of(first), chart.batch_of(last), now)
+}
+
+fn save_results(edit state: State, name: Name, chart: Chart, first: ResultNumber, values: [Value]) {
+  require first + values.size - 1 <= max_number, values.size > 0
+
+  // **A confirmed result is stored,** under its own number and as it was sent.
+  claim if succeeds {
+    every number in first..first + values.size {
+      reading_at(state, (name, chart.batch_of(number)), chart.position_of(number))?.sent
+        == values[number - first]
+    }
+  }
+
+  // **A rig changes no result that has arrived,** so it can't undo a correction either.
+  claim only_adds_readings(old state, state)
+
+  last = first + values.size - 1
+  for batch_number in chart.batch_of(first)..chart.batch_of(last) + 1 {
+    invariant only_adds_readings(old state, state)
+    invariant every number in first..last + 1 {
+      chart.batch_of(number) >= batch_number
+        or reading_at(state, (name, chart.batch_of(number)), chart.position_of(number))?.sent
+          == values[number - first]
+    }
+
     start = chart.first_result_of(batch_number)
     var batch = state.batches.get((name, batch_number)) else Batch(chart.batch_size)
-    for number in max(first, start)..=min(last, start + chart.batch_size - 1) {
-      batch.record(chart.position_of(number), values[number - first])
+    spec earlier = batch
+    from = max(first, start)
+    for number in from..min(last + 1, start + chart.batch_size) {
+      invariant only_fills_slots(earlier, batch)
+      invariant every done in from..number {
+        (batch.slots.get(done - start) else none)?.sent == values[done - first]
+      }
+
+      batch.record(number - start, values[number - first])
     }
 
     state.batches.put((name, batch_number), batch)
   }
-
-  update_findings(edit state, name, chart.batch_of(first), chart.batch_of(last), now)
 }
 
 fn correct(edit state: State, name: Name, correction: Correction, stamp: Stamp) -> Tally {
@@ -136,4 +167,29 @@ fn limits_of(state: State, name: Name, period: Period) -> Limits {
   samples = batches.filter_map(batch => batch.sample())
   if samples.size != length { fail Rejection.incomplete_period }
   Limits.from_baseline(chart.batch_size, samples)
+}
+
+spec fn reading_at(state: State, key: BatchKey, position: Int) -> Reading? {
+  try (try state.batches.row(key)).slots.get(position)
+}
+
+// No result was changed or removed, and each new one has the value that was sent.
+spec fn only_adds_readings(before: State, after: State) -> Bool {
+  every key: BatchKey {
+    match (before.batches.row(key), after.batches.row(key)) {
+      (some(earlier), some(later)) => only_fills_slots(earlier, later)
+      (none, some(later)) => every slot in later.slots { slot?.value == slot?.sent }
+      (earlier, none) => earlier is none
+    }
+  }
+}
+
+spec fn only_fills_slots(earlier: Batch, later: Batch) -> Bool {
+  later.slots.size == earlier.slots.size and every i in 0..earlier.slots.size {
+    if earlier.slots[i] is none {
+      later.slots[i]?.value == later.slots[i]?.sent
+    } else {
+      later.slots[i] == earlier.slots[i]
+    }
+  }
 }

@@ -61,23 +61,30 @@ pub State is saved_state.Stored {
   // This runs after every change, and nothing is saved if a rule is broken.
   fn rules(before: State, after: State, edit tx: saved_state.Tx) {
     charts_are_fixed = after.charts.all_old_rows(before.charts, _ => false)
-    tx.guard_rule("a chart's batch size and specification never change", charts_are_fixed)
+    kept_charts =
+      tx.keeps_rule("a chart's batch size and specification never change", charts_are_fixed)
+    proved require kept_charts
 
     results_are_kept = after.batches.all_changes(before.batches, (_, old_batch, new_batch) => {
       earlier = old_batch else return true
       new_batch is some(later) and later.keeps_what_was_sent(earlier)
     })
 
-    tx.guard_rule("what a rig sent is never changed or removed", results_are_kept)
+    kept_results = tx.keeps_rule("what a rig sent is never changed or removed", results_are_kept)
+    proved require kept_results
 
-    tx.guard_rule(
-      "a value only changes with a recorded correction",
-      audit.corrections_are_recorded(before, after),
-    )
-    tx.guard_rule("what the history records has happened", audit.entries_are_true(before, after))
+    corrections_are_recorded = audit.corrections_are_recorded(before, after)
+    kept_corrections =
+      tx.keeps_rule("a value only changes with a recorded correction", corrections_are_recorded)
+    proved require kept_corrections
+
+    entries_are_true = audit.entries_are_true(before, after)
+    kept_entries = tx.keeps_rule("what the history records has happened", entries_are_true)
+    proved require kept_entries
 
     history_is_fixed = after.history.all_old_rows(before.history, _ => false)
-    tx.guard_rule("the history is never rewritten", history_is_fixed)
+    kept_history = tx.keeps_rule("the history is never rewritten", history_is_fixed)
+    proved require kept_history
 
     baselines_are_fixed = after.baselines.all_old_rows(before.baselines, _ => false)
     kept_baselines =
@@ -104,7 +111,9 @@ pub State is saved_state.Stored {
     tx.guard_rule("a withdrawal names what caused it", audit.withdrawals_have_causes(before, after))
 
     recalibrations_are_fixed = after.recalibrations.all_old_rows(before.recalibrations, _ => false)
-    tx.guard_rule("a recalibration is never changed or removed", recalibrations_are_fixed)
+    kept_recalibrations =
+      tx.keeps_rule("a recalibration is never changed or removed", recalibrations_are_fixed)
+    proved require kept_recalibrations
 
     // Either a finding or a recalibration may be the one that comes second.
     findings_are_clear = after.findings.all_changes(before.findings, ((name, _), _, row) => {
