@@ -10,8 +10,13 @@ import server/listener
 import server/saved_state
 import server/saved_state_disk
 import ./access { Users }
+import ./queries
 import ./state { database }
 import ./talk
+
+// `talk.respond` checks who may do what, so nothing else may make a change or run a query.
+claim never uses saved_state.Database.change except [talk.respond]
+claim never uses queries.run except [talk.respond]
 
 data Options is cli.Cli {
   listen: net.Address,        // where rigs and engineers connect

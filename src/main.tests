@@ -44,6 +44,32 @@ test "nothing is run for a client without a token" {
   })
 }
 
+test "a stranger gets the same refusal however close its guess is, and whatever is stored" {
+  with_server(() => {
+    if each(false, true) { set_up_chart() }
+    token = token_of("ann")
+    (first_line, refusal) = each<(Text, Text)>(
+      ("AUTH {token.first_bytes(token.size - 1)}", "ERR bad_token nobody has that token"),
+      ("AUTH {token}n", "ERR bad_token nobody has that token"),
+      ("AUTH {token.upper_ascii()}", "ERR bad_token nobody has that token"),
+      ("AUTH ann:{token}", "ERR bad_token nobody has that token"),
+      ("AUTH ann", "ERR bad_token nobody has that token"),
+      ("STATUS m", "ERR not_signed_in the first line has to be AUTH and a token"),
+    )
+    expect send("stranger", first_line) == refusal
+  })
+}
+
+test "the history names the engineer who was signed in" {
+  with_server(() => {
+    set_up_chart()
+    sign_in("bo", "bo")
+    expect send("bo", "CORRECT m 2 1 2 typo").starts_with("OK")
+    expect send("ann", "HISTORY m").lines()[1..].map(line => line.words().get(2) else "")
+      == ["by=ann", "by=ann", "by=bo"]
+  })
+}
+
 test "a rig can't do an engineer's work" {
   with_server(() => {
     expect send("ann", "AUTH {token_of("ann")}") == "OK ann engineer"

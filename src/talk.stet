@@ -56,6 +56,13 @@ fn answer_requests(edit connection: listener.Connection, user: User) {
 }
 
 fn respond(user: User, line: [u8]) -> Text {
+  // **A rig can only add results and ask for a status.**
+  claim before commands.run(_, command, _) { user.role is :engineer or command is :record(_, _, _) }
+  claim before queries.run(_, query) { user.role is :engineer or query is :status(_) }
+
+  // **The history names whoever sent the command.**
+  claim before commands.run(_, _, stamp) { stamp.by == user.name }
+
   request = protocol.parse(line)
   if not user.role.may_send(request) { fail Rejection.forbidden }
   match request {
