@@ -8,6 +8,15 @@ import ./patterns { Measurements, Pattern, Point, longest_pattern }
 import ./state { State }
 import ./units { BatchNumber, Name, ResultNumber, Value }
 
+// A result's number is worked out from its slot and its chart's batch size, so the two have to
+// agree.
+pub fn batches_fit(before: State, after: State) -> Bool {
+  after.batches.all_changes(before.batches, ((name, _), _, row) => {
+    batch = row else return true
+    after.charts.get(name) is some(chart) and batch.slots.size == chart.batch_size
+  })
+}
+
 // Each value that changed has a new entry in its chart's history, which names that result and its
 // old and new values. A result that has just arrived starts with the value that was sent.
 pub fn corrections_are_recorded(before: State, after: State) -> Bool {

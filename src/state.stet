@@ -73,6 +73,8 @@ pub State is saved_state.Stored {
     kept_results = tx.keeps_rule("what a rig sent is never changed or removed", results_are_kept)
     proved require kept_results
 
+    tx.guard_rule("a batch has its chart's size", audit.batches_fit(before, after))
+
     corrections_are_recorded = audit.corrections_are_recorded(before, after)
     kept_corrections =
       tx.keeps_rule("a value only changes with a recorded correction", corrections_are_recorded)

@@ -3,7 +3,7 @@ import ./charts { Specification }
 import ./findings { Trigger }
 import ./helpers { batches_with_means, send, state_after, steady_chart, steady_start }
 import ./history { Correction, Event, Recalibration, Stamp }
-import ./units { Value }
+import ./units { BatchSize, Value }
 
 // Returns the rule that an edit breaks, or "" if there's none. The chart has 30 batches and a
 // recalibration before result 5. Finding 1 is a run that was withdrawn, and 2 is one of results 43
@@ -86,6 +86,12 @@ test "a result can't be removed, or changed off the record" {
       panic("it's -1")
     }
   }).contains("recorded correction")
+}
+
+test "a batch can't be saved with the wrong size, or with no chart" {
+  (name, size) = each<(Name, BatchSize)>(("m", 3), ("n", 2))
+  expect rule_broken_by(state => state.batches.put((name, 99), Batch(size)))
+    .contains("chart's size")
 }
 
 test "a correction's entry has to name the chart, the result and both of its values" {
