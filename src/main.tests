@@ -227,3 +227,41 @@ test "whatever fails, a result is saved with its finding or not at all, and a co
       == "OK raised={if was_saved { 0 } else { 1 }} withdrawn=0"
   })
 }
+
+test "whatever fails, a withdrawal is saved with its cause or not at all, and a confirmed one is kept" {
+  with_server(() => {
+    set_up_chart()
+    expect send("rig", "RESULT m 41{" 1".repeat(18)}") == "OK raised=1 withdrawn=0"
+    request = each("CORRECT m 50 1 -1 typo", "RECALIBRATE m 50 new lens")
+    reply = simulate(() => send("ann", request))
+
+    sign_in("after", "ann")
+    was_saved = send("after", "HISTORY m 2") != "OK 0"
+    expect was_saved or not reply.starts_with("OK")
+    expect send("after", "FINDING m 1").contains(" status=withdrawn\n") == was_saved
+    expect send("after", "BATCHES m 24").contains(" values=1,-1 ")
+      == (was_saved and request.starts_with("CORRECT"))
+
+    expect send("after", request) == "OK raised=0 withdrawn={if was_saved { 0 } else { 1 }}"
+    expect send("after", "HISTORY m 2").starts_with("OK 1\n")
+  })
+}
+
+test "a correction that races the end of a run and a resend leaves the run with the new value" {
+  with_server(() => {
+    set_up_chart()
+    sign_in("rig-again", "rig")
+    expect send("rig", "RESULT m 41{" 1".repeat(16)}") == "OK raised=0 withdrawn=0"
+    replies = simulate(
+      only: [],
+      () => tasks.all(
+        () => send("rig", "RESULT m 57 1 1"),
+        () => send("ann", "CORRECT m 41 1 2 typo"),
+        () => send("rig-again", "RESULT m 41 1"),
+      ),
+    )
+    expect replies
+      is ("OK raised=1 withdrawn=0", "OK raised=0 withdrawn=0", "OK raised=0 withdrawn=0")
+    expect send("ann", "FINDING m 1").contains("\nresult=41 value=2 ")
+  })
+}
