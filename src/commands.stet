@@ -74,7 +74,6 @@ fn save_results(edit state: State, name: Name, chart: Chart, first: ResultNumber
 
   last = first + values.size - 1
   for batch_number in chart.batch_of(first)..chart.batch_of(last) + 1 {
-    invariant only_adds_readings(old state, state)
     invariant every number in first..last + 1 {
       chart.batch_of(number) >= batch_number
         or reading_at(state, (name, chart.batch_of(number)), chart.position_of(number))?.sent
@@ -168,6 +167,8 @@ fn limits_of(state: State, name: Name, period: Period) -> Limits {
   if samples.size != length { fail Rejection.incomplete_period }
   Limits.from_baseline(chart.batch_size, samples)
 }
+
+// ## What's in the stored batches, which only the claims use
 
 spec fn reading_at(state: State, key: BatchKey, position: Int) -> Reading? {
   try (try state.batches.row(key)).slots.get(position)

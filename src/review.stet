@@ -94,8 +94,6 @@ fn patterns_ending_at(state: State, name: Name, chart: Chart, batch: BatchNumber
       latest_points(state, name, chart, batch, batches_needed(pattern))
         == points[points.size - batches_needed(pattern)..]
     }
-  } by {
-    fewer_points_are_a_tail(state, name, chart, batch, points, batches_needed(pattern))
   }
 
   patterns_in(points, recalibrations)
@@ -118,12 +116,6 @@ fn patterns_in(points: [Point], recalibrations: [ResultNumber]) -> List<Signal> 
     invariant every other: Pattern {
       signals.any(signal => signal.trigger == :pattern(other))
         == (Int(other) < done and occurs(other, points, recalibrations))
-    }
-
-    invariant every signal in signals {
-      signal.trigger is :pattern(other)
-        and points.size >= batches_needed(other)
-        and lists_just(signal.measurements, points[points.size - batches_needed(other)..])
     }
 
     measurements = patterns.find(pattern, points, recalibrations) else continue
