@@ -69,11 +69,25 @@ fn save_results(edit state: State, name: Name, chart: Chart, first: ResultNumber
     }
   }
 
+  // **Results are only refused if one was already sent with another value.**
+  claim if fails {
+    any number in first..first + values.size {
+      reading_at(old state, (name, chart.batch_of(number)), chart.position_of(number))
+          is some(reading)
+        and reading.sent != values[number - first]
+    }
+  }
+
   // **A rig changes no result that has arrived,** so it can't undo a correction either.
   claim only_adds_readings(old state, state)
 
   last = first + values.size - 1
   for batch_number in chart.batch_of(first)..chart.batch_of(last) + 1 {
+    invariant every later: BatchNumber {
+      later < batch_number
+        or state.batches.row((name, later)) == (old state).batches.row((name, later))
+    }
+
     invariant every number in first..last + 1 {
       chart.batch_of(number) >= batch_number
         or reading_at(state, (name, chart.batch_of(number)), chart.position_of(number))?.sent
@@ -86,10 +100,12 @@ fn save_results(edit state: State, name: Name, chart: Chart, first: ResultNumber
     from = max(first, start)
     for number in from..min(last + 1, start + chart.batch_size) {
       invariant only_fills_slots(earlier, batch)
+      invariant every i in number - start..batch.slots.size { batch.slots[i] == earlier.slots[i] }
       invariant every done in from..number {
         (batch.slots.get(done - start) else none)?.sent == values[done - first]
       }
 
+      prove chart.batch_of(number) == batch_number and chart.position_of(number) == number - start
       batch.record(number - start, values[number - first])
     }
 
