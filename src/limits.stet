@@ -49,7 +49,7 @@ pub fn Limits.from_baseline(size: BatchSize, samples: [Sample]) -> Limits {
   // **A period is only refused if its limits would have no width.**
   claim fails == (times_mean_range(factors(size).a2, samples) == 0)
 
-  // **A steady machine raises no alarm.** The period's own mean range is inside the range limits.
+  // **The period's own mean range isn't unusual,** however the limits were rounded.
   claim if succeeds {
     result.range_lower.units < mean_of_ranges(samples) < result.range_upper.units
   }

@@ -252,6 +252,13 @@ test "a result can't be saved without the finding that it calls for" {
   }) == out_of_step
 }
 
+test "the findings are checked in a chart's first batches too" {
+  before = state_after(["CHART m 2 -10 10"])
+  (value, rule) = each<(Value, Text)>((-10, ""), (-10.000001, out_of_step))
+  number = each(1, 16, 17)
+  expect rule_broken_in(before, state => overwrite(edit state, number, value, value)) == rule
+}
+
 test "a late batch can't be saved without the run that it completes eight batches later" {
   var before = steady_chart()
   expect send(edit before, batches_with_means(22, List.filled(8, 0.5))) == "OK raised=0 withdrawn=0"
