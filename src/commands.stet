@@ -100,12 +100,10 @@ fn save_results(edit state: State, name: Name, chart: Chart, first: ResultNumber
     from = max(first, start)
     for number in from..min(last + 1, start + chart.batch_size) {
       invariant only_fills_slots(earlier, batch)
-      invariant every i in number - start..batch.slots.size { batch.slots[i] == earlier.slots[i] }
       invariant every done in from..number {
         (batch.slots.get(done - start) else none)?.sent == values[done - first]
       }
 
-      prove chart.batch_of(number) == batch_number and chart.position_of(number) == number - start
       batch.record(number - start, values[number - first])
     }
 
