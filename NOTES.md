@@ -28,4 +28,5 @@ SPEC.md is a short brief. These are the guesses that its owner should look at fi
 - A run or a trend may continue into a new baseline. Each batch is compared with its own center line.
 - A finding that survives a correction keeps its number, and takes the new value and verdict. A withdrawn one keeps the values that it last stood with. If its pattern comes back, that's a new finding.
 - A rig that resends a result's original value gets OK, and doesn't undo a correction.
+- A repeated CORRECT or APPROVE is recognized by the present state alone. So it takes effect again if, in between, someone has changed that value back or approved another period.
 - A chart's batch size and specification can't be changed, and nothing is ever deleted.

@@ -68,19 +68,35 @@ A value is an exact decimal of up to six places, between -1e9 and 1e9. A chart's
 NOTES.md has the finer rules, and the questions that the brief left open.
 
 ## What's proved, and what isn't
-**Proved:**
-- No request edits or removes approved limits.
-- Given a chart's latest batches, their limits and its recalibrations, a pattern is found exactly when it's there, and lists exactly the values of its batches. No run or trend that's found spans one of those recalibrations. Fetching those from the store is only tested.
-- A batch's mean is within half a millionth of exact, and its range is exact.
-- A finding's verdict is "out-of-spec" exactly when one of its values is outside the specification that it holds.
-- Each result number has its own slot in a batch. A slot keeps the first value sent, and a correction changes only the slot that it names.
+The proofs are about calls that return. They assume that Stet's store works as it says, including that a write which panics or is refused saves nothing.
 
-**Checked on every write,** which isn't saved if one is broken: a judged batch never gets other limits, no standing run or trend spans a recalibration, a value changes only along with a recorded correction, a withdrawal is final, and no result, finding, recalibration or history entry is removed.
+**Proved for every request,** and checked on each write as well:
+- Approved limits, a chart's settings, a recalibration and an entry in the history are never edited or removed. Nor is the value that a rig sent.
+- A result's value changes only along with a new entry in the history, which names that result and its old and new values.
+- A correction or a recalibration that's entered in the history was carried out.
 
-**Only tested:** the limits' arithmetic, that findings are raised, updated and withdrawn as the data changes (against a model that works them all out from scratch), the text of replies, who may do what, and that confirmed writes survive races, crashes and a full disk.
+**Proved of one step,** with where each proof stops:
+- **Who may do what.** A rig can only send results and ask for a status, and a command is stamped with its sender's name. Finding the name and the role from a token is only tested.
+- **Saving results.** Each result of a line is stored as it was sent, in a slot of its own, and no earlier result changes. Saving is refused only if one was already sent with another value. A correction changes only the slot that it names. Parsing the line is only tested.
+- **A batch's figures.** Its range is exact, and its mean is the exact one rounded to six places, with a half going to the even digit.
+- **Limits.** The center is the mean of the period's means, the mean limits are A2 times its mean range on each side, and the range limits are D3 and D4 times that range, with each step rounded in the same way. No values make this overflow, and a period is refused as flat exactly when its mean limits would have no width. The table of factors, and fetching the period's batches, are only tested.
+- **Patterns.** When a batch is reviewed, a pattern that ends there is found exactly when it's in the stored batches and, for a run or a trend, no stored recalibration falls inside it. It lists exactly the present values of its batches. The results that are found outside the specification are exactly those that are. Looking up which baseline judges a batch is only tested. Which batches are reviewed, and saving what was found, are checked on every write.
+- **Verdicts.** A finding's verdict is "out-of-spec" exactly when one of its values is outside the specification that it holds.
+
+**Checked on every write,** but not proved. A write that breaks one isn't saved, and gets `ERR unavailable`.
+- At every batch that the write could affect, the standing findings are just those in the data, once each and with the present values of their results. This check reads the batches afresh, but shares the pattern rules, and the lookups of baselines, recalibrations and standing findings, with the code that it checks.
+- No standing run or trend spans a recalibration, whichever was saved second.
+- A finding is withdrawn only once its pattern is gone, and names a new correction or recalibration among its own results. It keeps the values that it last stood with, and a withdrawal is final.
+- A new finding holds its chart's specification. No finding is removed, and its trigger, results, batch, specification and time never change.
+- A judged batch never gets other limits, and a batch has its chart's size.
+
+**Only tested:**
+- That valid requests are accepted, and the text of replies. A model that works out every finding from scratch is compared with two charts at once, over every batch size, decimal values, periods of 20 to 31 batches, resends and refusals. That covers the limits, the history, and each finding in full, standing or withdrawn.
+- That confirmed writes survive races, crashes and a full disk, and that the largest requests go through.
+- That a client without a token gets the same refusal however close its guess is.
 
 ## The source
 - **main**, **talk**, **access** and **protocol** start the server, and read, authorize and parse each request.
 - **commands** and **queries** carry requests out, and **review** brings the findings up to date after each write.
 - **statistics**, **limits** and **patterns** are the control chart's rules, on plain values.
-- **state** has the stored tables, and the checks on every write. The other modules declare what's in them.
+- **state** has the stored tables, and the rules that every write has to keep. **audit** has the checks that compare one table with another. The other modules declare what's in the tables.
