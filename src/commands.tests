@@ -100,3 +100,8 @@ test "a correction has to name a result that has arrived, and its present value"
   expect send(edit state, "CORRECT m {each(2, 3)} 5 6 typo") == "ERR no_result"
   expect send(edit state, "CORRECT m 1 4 6 typo") == "ERR stale_value"
 }
+
+test "a correction of the wrong result is refused, even if that result has the new value" {
+  var state = state_after(["CHART m 2 -9 9", "RESULT m 1 2.5 15.2"])
+  expect send(edit state, "CORRECT m 1 15.2 2.5 this was meant for result 2") == "ERR stale_value"
+}
