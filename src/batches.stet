@@ -50,8 +50,7 @@ pub fn Batch.correct(edit self, position: Size, from: Value, to: Value) -> Bool 
   require position < @slots.size
 
   // **Corrections.** One changes just the value that it names, and never what the rig sent.
-  claim succeeds
-    == ((old @slots)[position]?.value is some(value) and (value == from or value == to))
+  claim succeeds == ((old @slots)[position]?.value == from)
   claim if succeeds { @slots[position]?.value == to } else { @slots == old @slots }
   claim has_same_other_slots(self, old self, position)
     and @slots[position]?.sent == (old @slots)[position]?.sent

@@ -1,4 +1,5 @@
 import ./helpers { batches_with_means, send, state_after, steady_chart }
+import ./units { Value }
 
 test "a chart can be created again, but not with other settings" {
   var state = State {}
@@ -104,4 +105,34 @@ test "a correction has to name a result that has arrived, and its present value"
 test "a correction of the wrong result is refused, even if that result has the new value" {
   var state = state_after(["CHART m 2 -9 9", "RESULT m 1 2.5 15.2"])
   expect send(edit state, "CORRECT m 1 15.2 2.5 this was meant for result 2") == "ERR stale_value"
+}
+
+// There are few choices, so that corrections often repeat, reverse and miss each other.
+type Few = Int where 1 <= it <= 3
+data Attempt { is_on_m: Bool, number: Few, from: Few, to: Few }
+
+fn charts_to_correct() -> State {
+  state_after(["CHART m 2 0 9", "CHART m2 2 0 9", "RESULT m 1 1 2 1", "RESULT m2 1 1 2 1"])
+}
+
+fn Attempt.chart(self) -> Text {
+  if @is_on_m { "m" } else { "m2" }
+}
+
+fn Attempt.line(self) -> Text { "CORRECT {@chart()} {@number} {@from} {@to} typo" }
+
+fn Attempt.present_value(self, state: State) -> Value? {
+  state.batches.get((@chart(), (@number + 1) / 2))?.value_at((@number + 1) % 2)
+}
+
+test "a correction gets OK exactly when it's on the record and in force" (attempts: List<Attempt>) {
+  var state = charts_to_correct()
+  for attempt in attempts {
+    Attempt { number, from, to, .. } = attempt
+    is_confirmed = send(edit state, attempt.line()).starts_with("OK")
+    is_on_record = send(edit state, "HISTORY {attempt.chart()}")
+      .contains(" result={number} from={from} to={to} ")
+    is_in_force = attempt.present_value(state) == Value(to)
+    expect is_confirmed == (is_in_force and (is_on_record or from == to))
+  }
 }

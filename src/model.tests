@@ -147,10 +147,12 @@ pub fn Model.record(edit self, first: Int, values: [Int]) -> Text {
 
 pub fn Model.correct(edit self, number: Int, from: Int, to: Int) -> Text {
   value = @values.get(number) else return "ERR no_result"
-  if value == to { return @settle() }
+  event = "corrected result={number} from={decimal(from)} to={decimal(to)} note=typo"
+  is_on_record = @history.any(entry => entry.ends_with(event))
+  if value == to and (from == to or is_on_record) { return @settle() }
   if value != from { return "ERR stale_value" }
   @values[number] = to
-  @log("corrected result={number} from={decimal(from)} to={decimal(to)} note=typo")
+  @log(event)
   @settle()
 }
 
