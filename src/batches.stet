@@ -44,9 +44,9 @@ pub fn Batch.record(edit self, position: Size, value: Value) {
   }
 }
 
-// Returns false if the result has the new value already. Naming the old value keeps an engineer
-// from correcting the wrong result, or overwriting a colleague's correction.
-pub fn Batch.correct(edit self, position: Size, from: Value, to: Value) -> Bool {
+// Naming the old value keeps an engineer from correcting the wrong result, or overwriting a
+// colleague's correction.
+pub fn Batch.correct(edit self, position: Size, from: Value, to: Value) {
   require position < @slots.size
 
   // **Corrections.** One changes just the value that it names, and never what the rig sent.
@@ -56,10 +56,8 @@ pub fn Batch.correct(edit self, position: Size, from: Value, to: Value) -> Bool 
     and @slots[position]?.sent == (old @slots)[position]?.sent
 
   reading = @slots[position] else fail Rejection.no_result
-  if reading.value == to { return false }
   if reading.value != from { fail Rejection.stale_value }
   @slots[position] = Reading { ..reading, value: to }
-  true
 }
 
 // Returns whether every result of an earlier version is still here, as its rig sent it.

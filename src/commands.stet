@@ -112,12 +112,17 @@ fn save_results(edit state: State, name: Name, chart: Chart, first: ResultNumber
 }
 
 fn correct(edit state: State, name: Name, correction: Correction, stamp: Stamp) -> Tally {
+  Correction { result_number, from, to, .. } = correction
   chart = state.chart(name)
-  number = chart.batch_of(correction.result_number)
+  (number, position) = (chart.batch_of(result_number), chart.position_of(result_number))
   var batch = state.batches.get((name, number)) else fail Rejection.no_result
-  position = chart.position_of(correction.result_number)
-  if not batch.correct(position, correction.from, correction.to) { return Tally {} }
 
+  // The new value alone doesn't show that this was done, since another result may have it too.
+  earlier = state.corrections_of(name, result_number)
+  is_done = from == to or earlier.any(entry => entry.changed(from, to))
+  if is_done and batch.value_at(position) == to { return Tally {} }
+
+  batch.correct(position, from, to)
   state.batches.put((name, number), batch)
   entry = state.add_entry(name, Entry { stamp, event: :corrected(correction) })
   update_findings(edit state, name, number, number, stamp.at, cause: entry)

@@ -16,3 +16,7 @@ pub type Event =
   | recalibrated(Recalibration)
 
 pub data Entry { stamp: Stamp, event: Event }
+
+pub fn Entry.changed(self, from: Value, to: Value) -> Bool {
+  @event is :corrected(correction) and correction.from == from and correction.to == to
+}

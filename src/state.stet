@@ -42,6 +42,17 @@ pub FindingIndexes is store.Indexes<FindingKey, Finding> {
   }
 }
 
+// So do its entries in the history.
+pub type EntryKey = (Name, Int)
+
+pub data EntryIndexes { corrects: store.Index<(Name, ResultNumber)> }
+
+pub EntryIndexes is store.Indexes<EntryKey, Entry> {
+  fn add_keys(edit self, key: EntryKey, entry: Entry) {
+    if entry.event is :corrected(correction) { @corrects.add((key.0, correction.result_number)) }
+  }
+}
+
 // The tables that grow with each result are on disk.
 pub type State {
   pub charts: store.Table<Name, Chart> = store.Table(),
@@ -50,7 +61,7 @@ pub type State {
   // The key has the first result after a recalibration, and the row is its entry in the history.
   pub recalibrations: store.Table<(Name, ResultNumber), Int> = store.Table(),
   pub findings: store.Table<FindingKey, Finding, store.OnDisk, FindingIndexes> = store.Table(),
-  pub history: store.Table<(Name, Int), Entry, store.OnDisk> = store.Table(),
+  pub history: store.Table<EntryKey, Entry, store.OnDisk, EntryIndexes> = store.Table(),
 }
 
 pub State is store.Tables
@@ -194,6 +205,11 @@ pub fn State.standing_findings(
   batch: BatchNumber,
 ) -> List<(FindingKey, Finding)> {
   @findings.all_with_key(it => it.standing_at, (name, batch)).to_list()
+}
+
+// Returns the entries in the history that corrected this result.
+pub fn State.corrections_of(self, name: Name, number: ResultNumber) -> List<Entry> {
+  @history.all_with_key(it => it.corrects, (name, number)).values()
 }
 
 pub fn State.count_findings(self, name: Name, filter: Filter) -> Int {

@@ -48,7 +48,7 @@ fn overwrite(edit state: State, number: ResultNumber, from: Value, to: Value) {
   var batch = state.batches.get(key) else Batch(2)
   {
     if batch.value_at((number + 1) % 2) is none { batch.record((number + 1) % 2, from) }
-    _ = batch.correct((number + 1) % 2, from, to)
+    batch.correct((number + 1) % 2, from, to)
   } catch _ {
     panic("that's not its value")
   }
@@ -82,7 +82,7 @@ test "a result can't be removed, or changed off the record" {
   expect rule_broken_by(state => state.batches.remove(("m", 1))).contains("what a rig sent")
   expect rule_broken_by(state => state.batches.put(("m", 1), Batch(2))).contains("what a rig sent")
   expect rule_broken_by(state => {
-    _ = state.batches.update(("m", 1), batch => { _ = batch.correct(0, -1, 0) }) catch _ {
+    _ = state.batches.update(("m", 1), batch => batch.correct(0, -1, 0)) catch _ {
       panic("it's -1")
     }
   }).contains("recorded correction")
