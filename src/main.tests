@@ -265,3 +265,20 @@ test "a correction that races the end of a run and a resend leaves the run with 
     expect send("ann", "FINDING m 1").contains("\nresult=41 value=2 ")
   })
 }
+
+test "a correction that's sent again doesn't undo a colleague's reversal of it" {
+  with_server(() => {
+    set_up_chart()
+    sign_in("bo", "bo")
+    expect send("rig", "RESULT m 41 11") == "OK raised=1 withdrawn=0"
+    expect send("ann", "CORRECT m 41 11 1 typo") == "OK raised=0 withdrawn=1"
+    expect send("bo", "CORRECT m 41 1 11 it was real") == "OK raised=1 withdrawn=0"
+
+    power_loss()
+    start([])
+    sign_in("ann-again", "ann")
+    expect send("ann-again", "CORRECT m 41 11 1 typo").starts_with("ERR superseded ")
+    expect send("ann-again", "STATUS m").ends_with(" out-of-spec=1")
+    expect send("ann-again", "CORRECT m 41 11 1 checked with bo") == "OK raised=0 withdrawn=1"
+  })
+}
