@@ -109,7 +109,7 @@ test "a correction of the wrong result is refused, even if that result has the n
 
 // There are few choices, so that corrections often repeat, reverse and miss each other.
 type Few = Int where 1 <= it <= 3
-data Attempt { is_on_m: Bool, number: Few, from: Few, to: Few }
+data Attempt { is_by_ann: Bool, is_on_m: Bool, number: Few, from: Few, to: Few, is_typo: Bool }
 
 fn charts_to_correct() -> State {
   state_after(["CHART m 2 0 9", "CHART m2 2 0 9", "RESULT m 1 1 2 1", "RESULT m2 1 1 2 1"])
@@ -119,7 +119,10 @@ fn Attempt.chart(self) -> Text {
   if @is_on_m { "m" } else { "m2" }
 }
 
-fn Attempt.line(self) -> Text { "CORRECT {@chart()} {@number} {@from} {@to} typo" }
+fn Attempt.make(self, edit state: State) -> Text {
+  line = "CORRECT {@chart()} {@number} {@from} {@to} {if @is_typo { "typo" } else { "misread" }}"
+  send(edit state, line, by: if @is_by_ann { "ann" } else { "bo" })
+}
 
 fn Attempt.present_value(self, state: State) -> Value? {
   state.batches.get((@chart(), (@number + 1) / 2))?.value_at((@number + 1) % 2)
@@ -129,10 +132,29 @@ test "a correction gets OK exactly when it's on the record and in force" (attemp
   var state = charts_to_correct()
   for attempt in attempts {
     Attempt { number, from, to, .. } = attempt
-    is_confirmed = send(edit state, attempt.line()).starts_with("OK")
+    is_confirmed = attempt.make(edit state).starts_with("OK")
     is_on_record = send(edit state, "HISTORY {attempt.chart()}")
       .contains(" result={number} from={from} to={to} ")
     is_in_force = attempt.present_value(state) == Value(to)
     expect is_confirmed == (is_in_force and (is_on_record or from == to))
+  }
+}
+
+test "a correction takes effect once at most, however late it's sent again" (
+  attempts: List<Attempt>,
+) {
+  var state = charts_to_correct(), carried_out = List<Attempt>()
+  for attempt in attempts {
+    before = attempt.present_value(state)
+    _ = attempt.make(edit state)
+    is_due = before == Value(attempt.from) and not carried_out.has(attempt)
+    expect attempt.present_value(state) == if is_due { Value(attempt.to) } else { before }
+    if is_due { carried_out.push(attempt) }
+
+    for earlier in carried_out {
+      value = earlier.present_value(state)
+      _ = earlier.make(edit state)
+      expect earlier.present_value(state) == value
+    }
   }
 }

@@ -5,12 +5,13 @@ import ./history { Stamp }
 import ./protocol
 import ./queries
 import ./state { State }
+import ./units { Name }
 
 // Handles a request as talk.stet does, and checks the store's rules. A rejection's explanation is
 // left out of the reply.
-pub fn send(edit state: State, line: Str, now: Moment = Moment.epoch()) -> Text {
+pub fn send(edit state: State, line: Str, now: Moment = Moment.epoch(), by: Name = "ann") -> Text {
   var draft = copy state, tx = saved_state.fake_tx("", now)
-  reply = respond(edit draft, line, now) catch e { return "ERR {e.name}" }
+  reply = respond(edit draft, line, Stamp { by, at: now }) catch e { return "ERR {e.name}" }
   saved_state.run_rules(state, draft, edit tx)
   expect tx.broken_rule is none
   state = draft
@@ -48,9 +49,9 @@ pub fn standing(state: State) -> List<Text> {
   copy lines[1..]
 }
 
-fn respond(edit state: State, line: Str, now: Moment) -> Text {
+fn respond(edit state: State, line: Str, stamp: Stamp) -> Text {
   match protocol.parse(line) {
     :query(query) => queries.run(state, query)
-    :command(command) => commands.run(edit state, command, Stamp { by: "ann", at: now })
+    :command(command) => commands.run(edit state, command, stamp)
   }
 }

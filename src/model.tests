@@ -151,6 +151,7 @@ pub fn Model.correct(edit self, number: Int, from: Int, to: Int) -> Text {
   is_on_record = @history.any(entry => entry.ends_with(event))
   if value == to and (from == to or is_on_record) { return @settle() }
   if value != from { return "ERR stale_value" }
+  if is_on_record { return "ERR superseded" }
   @values[number] = to
   @log(event)
   @settle()
