@@ -28,5 +28,7 @@ SPEC.md is a short brief. These are the guesses that its owner should look at fi
 - A run or a trend may continue into a new baseline. Each batch is compared with its own center line.
 - A finding that survives a correction keeps its number, and takes the new value and verdict. A withdrawn one keeps the values that it last stood with. If its pattern comes back, that's a new finding.
 - A rig that resends a result's original value gets OK, and doesn't undo a correction.
-- A repeated CORRECT or APPROVE is recognized by the present state alone. So it takes effect again if, in between, someone has changed that value back or approved another period.
+- A CORRECT whose result has the new value already gets OK only if the history has a correction of that result with both values, or if the two values are equal.
+- A CORRECT takes effect once. If it has been undone, the same engineer needs a different note to make it again, and otherwise gets `ERR superseded`.
+- A repeated APPROVE is recognized by the present state alone. So it takes effect again if, in between, someone has approved another period.
 - A chart's batch size and specification can't be changed, and nothing is ever deleted.

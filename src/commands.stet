@@ -123,6 +123,12 @@ fn correct(edit state: State, name: Name, correction: Correction, stamp: Stamp) 
   if is_done and batch.value_at(position) == to { return Tally {} }
 
   batch.correct(position, from, to)
+
+  // If the old value is back, someone has reversed this very request, and a resend mustn't win.
+  if earlier.any(entry => entry.stamp.by == stamp.by and entry.event == :corrected(correction)) {
+    fail Rejection.superseded
+  }
+
   state.batches.put((name, number), batch)
   entry = state.add_entry(name, Entry { stamp, event: :corrected(correction) })
   update_findings(edit state, name, number, number, stamp.at, cause: entry)

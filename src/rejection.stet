@@ -17,6 +17,7 @@ pub table Rejection | explanation: Str {
   no_finding        | "the chart has no such finding"
   conflict          | "that result was already sent with another value"
   stale_value       | "that result doesn't have the value that you're correcting"
+  superseded        | "you made that correction and it was undone, so give a new note to redo it"
   bad_period        | "a baseline period is 20 to 1000 batches long"
   incomplete_period | "a result in that period hasn't arrived"
   flat_baseline     | "the results in that period vary too little to set limits"
