@@ -14,3 +14,14 @@ test "a malformed request is told why" {
 test "no line makes the parser panic" (line: List<u8>) {
   _ = parse(line) catch _ { return }
 }
+
+test "a note that isn't UTF-8 is told so, and isn't taken for another protocol" {
+  // This is the word geïnstalleerd, as a terminal that uses Latin-1 sends it.
+  line = concat(["RECALIBRATE m 5 ge", [0xef], "nstalleerd"])
+  expect rejection_of(line) == "bad_encoding"
+}
+
+fn rejection_of(line: [u8]) -> Text {
+  _ = parse(line) catch e { return e.name }
+  "none"
+}
