@@ -25,3 +25,22 @@ fn rejection_of(line: [u8]) -> Text {
   _ = parse(line) catch e { return e.name }
   "none"
 }
+
+test "a line is an unknown command only if its first word is one" (rest: List<u8>) {
+  word = each(
+    "CHART",
+    "RESULT",
+    "APPROVE",
+    "CORRECT",
+    "RECALIBRATE",
+    "STATUS",
+    "CHARTS",
+    "BATCHES",
+    "BASELINES",
+    "FINDINGS",
+    "FINDING",
+    "HISTORY",
+  )
+  expect rejection_of(concat([word, " ", rest])) != "unknown_command"
+  expect rejection_of(concat([word, "? ", rest])) == "unknown_command"
+}
