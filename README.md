@@ -32,7 +32,7 @@ Then connect, as with `nc 127.0.0.1 7000`, and type the lines that follow `>`.
     OK raised=0 withdrawn=1
 
 ## The protocol
-A request is one line of up to 4,096 bytes. The reply is `OK …` or `ERR word explanation`. A write is confirmed only once it's on disk, and a rejected one changes nothing. After `ERR unavailable` or no reply, it may or may not have been saved, and is safe to send again. The server closes the connection after that error, a failed sign-in, or a line that's too long or isn't a command.
+A request is one line of UTF-8, up to 4,096 bytes long. The reply is `OK …` or `ERR word explanation`. A write is confirmed only once it's on disk, and a rejected one changes nothing. After `ERR unavailable` or no reply, it may or may not have been saved, and is safe to send again. The server closes the connection after that error, a failed sign-in, or a line that's too long or isn't a command.
 
 | Request | What it does |
 |-|-|

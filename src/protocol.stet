@@ -31,7 +31,8 @@ pub fn parse_sign_in(line: [u8]) -> Text {
 }
 
 pub fn parse(line: [u8]) -> Request {
-  text = line.utf8() else fail Rejection.unknown_command
+  if not begins_with_command(line) { fail Rejection.unknown_command }
+  text = line.utf8() else fail Rejection.bad_encoding
   words = text.words().list()
   match words[..] {
     ["CHART", name, size, low, high] =>
@@ -62,12 +63,12 @@ pub fn parse(line: [u8]) -> Request {
       :query(:findings(parse_name(name), parse_filter(filter), parse_after(words[3..])))
     ["FINDING", name, number] => :query(:finding(parse_name(name), parse_number(number)))
     ["HISTORY", name, ..] => :query(:history(parse_name(name), parse_after(words[2..])))
-    [word, ..] if is_command(word) => fail Rejection.bad_arguments
-    else => fail Rejection.unknown_command
+    else => fail Rejection.bad_arguments
   }
 }
 
-fn is_command(word: Str) -> Bool {
+fn begins_with_command(line: [u8]) -> Bool {
+  word = line.words().first()?.utf8() else return false
   word is "CHART" | "RESULT" | "APPROVE" | "CORRECT" | "RECALIBRATE" | "STATUS" | "CHARTS"
     | "BATCHES" | "BASELINES" | "FINDINGS" | "FINDING" | "HISTORY"
 }

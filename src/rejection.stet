@@ -4,6 +4,7 @@ pub table Rejection | explanation: Str {
   bad_token         | "nobody has that token"
   forbidden         | "only an engineer may do that"
   unknown_command   | "there's no such command"
+  bad_encoding      | "a line has to be in UTF-8"
   bad_arguments     | "the command takes other arguments"
   bad_name          | "a name is 1 to 100 letters, digits or - _ . / @"
   bad_value         | "a value is between -1e9 and 1e9, with at most 6 decimal places"
