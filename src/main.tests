@@ -6,13 +6,16 @@ import ./helpers { steady_start }
 with scenarios
 
 fn with_server(scenario: fn()) {
-  tokens = ["ann", "bo", "rig"].map(name => "{name}:{token_of(name)}").join(",")
+  tokens =
+    ["ann", "bo", "rig"].map(name => "{name}:{token_of(name)}").join(",") + ",old-rig:{passphrase}"
   scenarios.run(
     main,
     settings: ["TOKENS={tokens}", "--listen", "127.0.0.1:8090", "--engineer=ann", "--engineer=bo"],
     scenario,
   )
 }
+
+const passphrase = "four words  make this"
 
 fn token_of(name: Str) -> Text { "the-secret-token-of-{name}" }
 
@@ -58,6 +61,10 @@ test "a stranger gets the same refusal however close its guess is, and whatever 
     )
     expect send("stranger", first_line) == refusal
   })
+}
+
+test "a token with spaces in it signs in" {
+  with_server(() => { expect send("rig", "AUTH {passphrase}") == "OK old-rig rig" })
 }
 
 test "the history names the engineer who was signed in" {
