@@ -44,3 +44,16 @@ test "a line is an unknown command only if its first word is one" (rest: List<u8
   expect rejection_of(concat([word, " ", rest])) != "unknown_command"
   expect rejection_of(concat([word, "? ", rest])) == "unknown_command"
 }
+
+// TOKENS takes any token that has no line break, and no whitespace around it.
+test "any token that can be configured is read from AUTH as it is" (parts: List<Text>) {
+  token = parts.join(each(" ", "\t", "  ")).replace("\n", "").replace("\r", "").trim()
+  if token.is_empty() { return }
+  expect parse_sign_in(each("AUTH {token}", " AUTH \t{token} ")) == token
+}
+
+test "a first line with no AUTH or no token doesn't sign in" {
+  expect parse_sign_in(
+    each("", "AUTH", "AUTH  ", "AUTHa", "AUTHa b", "auth a", "a AUTH b")
+  ) fails :not_signed_in
+}
