@@ -23,11 +23,11 @@ pub type Command =
   | correct(name: Name, correction: Correction)
   | recalibrate(name: Name, recalibration: Recalibration)
 
-// Parses a connection's first line, and returns its token.
+// Parses a connection's first line, and returns its token, which may have spaces in it.
 pub fn parse_sign_in(line: [u8]) -> Text {
   text = line.utf8() else fail Rejection.not_signed_in
-  ["AUTH", token] = text.words().list()[..] else fail Rejection.not_signed_in
-  token
+  ["AUTH", _, ..] = text.words().list()[..] else fail Rejection.not_signed_in
+  text.trim_start().trim_prefix("AUTH").trim()
 }
 
 pub fn parse(line: [u8]) -> Request {
