@@ -17,6 +17,13 @@ const max_batches_to_review = 2_500
 
 // Returns the reply.
 pub fn run(edit state: State, command: Command, stamp: Stamp) -> Text {
+  // **Drift can't hide itself.** Only an approval brings new limits, only a recalibration that's
+  // sent as one can cut a run short, and only a correction changes a value.
+  claim command is :approve(_, _) or state.baselines.contents() == (old state).baselines.contents()
+  claim command is :recalibrate(_, _)
+    or state.recalibrations.contents() == (old state).recalibrations.contents()
+  claim command is :correct(_, _) or only_adds_readings(old state, state)
+
   match command {
     :create(name, chart) => {
       create(edit state, name, chart, stamp)
