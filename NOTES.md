@@ -8,6 +8,11 @@ SPEC.md is a short brief. These are the guesses that its owner should look at fi
 - **May a chart get a second baseline?** Yes, if an engineer approves one. It judges only batches after the latest complete one, so it can't clear a finding.
 - **Is a recalibration for a machine or for a chart?** For a chart, since each chart has its own result numbers. If a machine has several charts, record it on each.
 - **Who may correct a result?** Only an engineer, since a correction can withdraw a finding. A rig that resends a different value is refused.
+- **Should a mistyped result number be able to hold up new limits?** It can now. A later baseline starts after the highest complete batch, so after a stray `RESULT m 4100001 0 1`, an approval gets OK with `starts=2050002`, and STATUS shows it, but the old limits go on judging the real results. Over 2,500 stray batches also block a first baseline. The only way out is a new chart. The alternatives are to refuse a number that's far ahead, which also refuses a rig that really skips, or to let an engineer void results.
+- **May any rig write to any chart?** Yes, and a result doesn't record who sent it. So a rig with the wrong chart name takes another machine's result numbers, and that machine's own rig then gets `ERR conflict`. The alternative is to name each chart's rigs.
+- **Should a run or a trend continue past a lost result?** It doesn't. So if a rig loses a result in every eighth batch, a shift that stays inside the limits never raises a run. STATUS counts the incomplete batches. The alternative is to let an engineer mark a result as lost, and pass over its batch.
+- **Should APPROVE say which baseline it replaces?** It doesn't, so a resend can't be told from a new decision. If a colleague has approved another period in between, or corrected a value in this one, the resend makes a new baseline. That clears no finding. The alternative is one more argument, like CORRECT's old value.
+- **Should a first baseline be able to reach back over 2,500 batches?** It can't, since other writers wait while it reviews them. An older period can only be approved as a second baseline, so it never judges the batches that have already arrived, and drift among those can be missed. The alternative is to review them in the background.
 
 ## Rules that must always hold
 1. Approved limits never move. No later result, correction or baseline changes the limits that a batch was judged by.
@@ -30,5 +35,5 @@ SPEC.md is a short brief. These are the guesses that its owner should look at fi
 - A rig that resends a result's original value gets OK, and doesn't undo a correction.
 - A CORRECT whose result has the new value already gets OK only if the history has a correction of that result with both values, or if the two values are equal.
 - A CORRECT takes effect once. If it has been undone, the same engineer needs a different note to make it again, and otherwise gets `ERR superseded`.
-- A repeated APPROVE is recognized by the present state alone. So it takes effect again if, in between, someone has approved another period.
+- An APPROVE changes nothing if the chart's latest baseline has the same period and limits.
 - A chart's batch size and specification can't be changed, and nothing is ever deleted.

@@ -32,7 +32,7 @@ Then connect, as with `nc 127.0.0.1 7000`, and type the lines that follow `>`.
     OK raised=0 withdrawn=1
 
 ## The protocol
-A request is one line of UTF-8, up to 4,096 bytes long. The reply is `OK …` or `ERR word explanation`. A write is confirmed only once it's on disk, and a rejected one changes nothing. After `ERR unavailable` or no reply, it may or may not have been saved, and is safe to send again. The server closes the connection after that error, a failed sign-in, or a line that's too long or isn't a command.
+A request is one line of UTF-8, up to 4,096 bytes long. The reply is `OK …` or `ERR word explanation`. A write is confirmed only once it's on disk, and a rejected one changes nothing. After `ERR unavailable` or no reply, it may or may not have been saved, and is safe to send again. The exception is APPROVE, which could replace a colleague's newer baseline, so read BASELINES first. The server closes the connection after that error, a failed sign-in, or a line that's too long or isn't a command.
 
 | Request | What it does |
 |-|-|
@@ -41,7 +41,7 @@ A request is one line of UTF-8, up to 4,096 bytes long. The reply is `OK …` or
 | `RESULT chart number value…` | Records results from that number on. They count from 1, and may come in any order. |
 | `APPROVE chart first last` | Freezes limits from a period of 20 to 1,000 complete batches. |
 | `RECALIBRATE chart number note…` | Records that the machine was recalibrated just before that result. |
-| `CORRECT chart number old new note…` | Changes a result's value, on the record. |
+| `CORRECT chart number old new note…` | Changes a result's value, on the record. `old` has to be its present value. |
 | `STATUS chart` | Shows the chart's settings, its highest result number and its counts. |
 
 The rest reply with `OK n` and then n lines. Apart from FINDING, they give 100 at most, so pass the last number or name as `after` to get more.
@@ -75,9 +75,11 @@ The proofs are about calls that return. They assume that Stet's store works as i
 - A result's value changes only along with a new entry in the history, which names that result and its old and new values.
 - A correction or a recalibration that's entered in the history was carried out.
 
+**Proved of every command:** only APPROVE adds limits, only RECALIBRATE adds a recalibration, and only CORRECT changes a value. So new results never bring new limits.
+
 **Proved of one step,** with where each proof stops:
 - **Who may do what.** A rig can only send results and ask for a status, and a command is stamped with its sender's name. Finding the name and the role from a token is only tested.
-- **Saving results.** Each result of a line is stored as it was sent, in a slot of its own, and no earlier result changes. Saving is refused only if one was already sent with another value. A correction changes only the slot that it names. Parsing the line is only tested.
+- **Saving results.** Each result of a line is stored as it was sent, in a slot of its own, and no earlier result changes. Saving is refused only if one was already sent with another value. A correction changes only the slot that it names, and only if that has the old value that it names. Parsing the line, and recognizing a correction that's sent again, are only tested.
 - **A batch's figures.** Its range is exact, and its mean is the exact one rounded to six places, with a half going to the even digit.
 - **Limits.** The center is the mean of the period's means, the mean limits are A2 times its mean range on each side, and the range limits are D3 and D4 times that range, with each step rounded in the same way. No values make this overflow, and a period is refused as flat exactly when its mean limits would have no width. The table of factors, and fetching the period's batches, are only tested.
 - **Patterns.** When a batch is reviewed, a pattern that ends there is found exactly when it's in the stored batches and, for a run or a trend, no stored recalibration falls inside it. It lists exactly the present values of its batches. The results that are found outside the specification are exactly those that are. Looking up which baseline judges a batch is only tested. Which batches are reviewed, and saving what was found, are checked on every write.

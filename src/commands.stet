@@ -1,5 +1,6 @@
 // The commands that write. Each one edits a draft of the State, which is discarded if the command
-// is rejected. Each is also safe to send again, for a client that lost the reply.
+// is rejected. A client that lost the reply may send one again, which changes nothing, unless it's
+// an approval and the chart's latest baseline or the period's values have changed in between.
 import ./batches { Batch, Reading }
 import ./charts { Chart, Period }
 import ./history { Correction, Entry, Recalibration, Stamp }

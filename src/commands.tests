@@ -52,7 +52,7 @@ test "approved limits don't follow new results, and approving them again changes
   expect send(edit state, "BASELINES m") == "OK 1\n{first_baseline}"
 }
 
-test "a second baseline starts after the last complete batch, whatever stray result came" {
+test "a second baseline starts after the last complete batch, despite a lone stray result" {
   var state = steady_chart()
   for line in [
     batches_with_means(21, List.filled(30, 3.0)),
@@ -68,6 +68,14 @@ test "a second baseline starts after the last complete batch, whatever stray res
     baseline=2 period=21..40 starts=51 center=3 mean-limits=-0.76..6.76 range-limits=0..6.534
     """
   expect send(edit state, "BASELINES m 1").starts_with("OK 1\nbaseline=2 ")
+}
+
+// NOTES.md asks whether this should be so.
+test "a stray batch that's complete postpones a second baseline until after it" {
+  var state = steady_chart()
+  expect send(edit state, batches_with_means(500_000, [0.0])).starts_with("OK")
+  expect send(edit state, batches_with_means(21, List.filled(20, 3.0))).starts_with("OK")
+  expect send(edit state, "APPROVE m 21 40").contains(" starts=500001 ")
 }
 
 test "a baseline needs enough batches, and all of their results" {
