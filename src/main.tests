@@ -1,6 +1,8 @@
 // These tests run the real main on a simulated network, disk and clock.
 import tasks
-import server/scenarios { checkpoint, power_loss, send_sigterm, set_disk_fault, start, write_bytes }
+import server/scenarios {
+  checkpoint, power_loss, send_sigterm, set_disk_fault, start, wait, write_bytes,
+}
 import ./helpers { steady_start }
 
 with scenarios
@@ -217,12 +219,35 @@ test "a recalibration that races the end of a run leaves no run standing" {
   })
 }
 
+test "a resend that overtakes a slow write counts once, and is only confirmed once it's on disk" {
+  with_server(() => {
+    set_up_chart()
+    sign_in("ann-again", "ann")
+    expect send("rig", "RESULT m 41 11") == "OK raised=1 withdrawn=0"
+    set_disk_fault(:slow(2s))
+    expect write_bytes("ann", "CORRECT m 41 11 1 typo\n", 100ms).bytes().is_empty()
+    expect send("ann-again", "HISTORY m 2") == "OK 0"
+    expect send("ann-again", "CORRECT m 41 11 1 typo") == "OK raised=0 withdrawn=0"
+
+    power_loss()
+    set_disk_fault(:ok)
+    start([])
+    sign_in("after", "ann")
+    expect send("after", "HISTORY m 2").starts_with("OK 1\n")
+    expect send("after", "FINDINGS m") == "OK 0"
+  })
+}
+
+// A write goes on after its client is cut off, and a read doesn't see it until it's on disk.
+fn let_writes_finish() { wait(10s) }
+
 // This runs many times, each with a different fault inside `simulate`: a crash, a power loss, a
 // full disk or a failed sync, at each write and sync in turn.
 test "whatever fails, a result is saved with its finding or not at all, and a confirmed one is kept" {
   with_server(() => {
     set_up_chart()
     reply = simulate(() => send("rig", "RESULT m 41 4 5"))
+    let_writes_finish()
 
     sign_in("after", "ann")
     status = send("after", "STATUS m")
@@ -241,6 +266,7 @@ test "whatever fails, a withdrawal is saved with its cause or not at all, and a 
     expect send("rig", "RESULT m 41{" 1".repeat(18)}") == "OK raised=1 withdrawn=0"
     request = each("CORRECT m 50 1 -1 typo", "RECALIBRATE m 50 new lens")
     reply = simulate(() => send("ann", request))
+    let_writes_finish()
 
     sign_in("after", "ann")
     was_saved = send("after", "HISTORY m 2") != "OK 0"
