@@ -315,3 +315,21 @@ test "a correction that's sent again doesn't undo a colleague's reversal of it" 
     expect send("ann-again", "CORRECT m 41 11 1 checked with bo") == "OK raised=0 withdrawn=1"
   })
 }
+
+test "a rig's wild result number doesn't hold up new limits" {
+  with_server(() => {
+    for name in ["ann", "rig"] { sign_in(name, name) }
+    expect send("ann", "CHART m 2 -10 10") == "OK"
+    expect send("rig", "RESULT m 1{" -1 1".repeat(20)}") == "OK raised=0 withdrawn=0"
+    expect send("ann", "APPROVE m 1 20").starts_with("OK")
+    expect send("rig", "RESULT m 4100001 0 1").starts_with("ERR too_far_ahead ")
+    expect send("rig", "STATUS m")
+      .contains(" last-result=40 complete-batches=20 incomplete-batches=0 ")
+
+    expect send("rig", "RESULT m 41{" -0.5 0.5".repeat(20)}") == "OK raised=0 withdrawn=0"
+    expect send("ann", "APPROVE m 21 40")
+      == "OK raised=0 withdrawn=0 baseline=2 period=21..40 starts=41"
+        + " center=0 mean-limits=-1.88..1.88 range-limits=0..3.267"
+    expect send("rig", "RESULT m 81 2.5 3") == "OK raised=1 withdrawn=0"
+  })
+}
