@@ -1,6 +1,7 @@
 // The commands that write. Each one edits a draft of the State, which is discarded if the command
 // is rejected. A client that lost the reply may send one again, which changes nothing, unless it's
 // an approval and the chart's latest baseline or the period's values have changed in between.
+import ./access { Role }
 import ./batches { Batch, Reading }
 import ./charts { Chart, Period }
 import ./history { Correction, Entry, Recalibration, Stamp }
@@ -17,13 +18,19 @@ import ./units { BatchNumber, Name, ResultNumber, Value, max_number }
 const max_batches_to_review = 2_500
 
 // Returns the reply.
-pub fn run(edit state: State, command: Command, stamp: Stamp) -> Text {
+pub fn run(edit state: State, command: Command, role: Role, stamp: Stamp) -> Text {
   // **Drift can't hide itself.** Only an approval brings new limits, only a recalibration that's
   // sent as one can cut a run short, and only a correction changes a value.
   claim command is :approve(_, _) or state.baselines.contents() == (old state).baselines.contents()
   claim command is :recalibrate(_, _)
     or state.recalibrations.contents() == (old state).recalibrations.contents()
   claim command is :correct(_, _) or only_adds_readings(old state, state)
+
+  // **A rig can't leap ahead.** Its line is refused, and saves and raises nothing, unless it begins
+  // at most 1,000 above 0 or a result that the chart already had.
+  claim if role is :rig and command is :record(name, first, _) {
+    is_within_reach(old state, name, first) or (fails and identical(state, old state))
+  }
 
   match command {
     :create(name, chart) => {
@@ -205,6 +212,16 @@ fn limits_of(state: State, name: Name, period: Period) -> Limits {
 
 spec fn reading_at(state: State, key: BatchKey, position: Int) -> Reading? {
   try (try state.batches.row(key)).slots.get(position)
+}
+
+spec fn is_within_reach(state: State, name: Name, first: ResultNumber) -> Bool {
+  chart = state.charts.row(name) else return false
+  first <= 1_000 or any batch: BatchNumber {
+    any position: Int {
+      reading_at(state, (name, batch), position) is not none
+        and first <= chart.first_result_of(batch) + position + 1_000
+    }
+  }
 }
 
 // No result was changed or removed, and each new one has the value that was sent.

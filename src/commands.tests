@@ -1,5 +1,5 @@
 import ./helpers { batches_with_means, send, state_after, steady_chart }
-import ./units { Value }
+import ./units { ResultNumber, Value }
 
 test "a chart can be created again, but not with other settings" {
   var state = State {}
@@ -76,6 +76,16 @@ test "a stray batch that's complete postpones a second baseline until after it" 
   expect send(edit state, batches_with_means(500_000, [0.0])).starts_with("OK")
   expect send(edit state, batches_with_means(21, List.filled(20, 3.0))).starts_with("OK")
   expect send(edit state, "APPROVE m 21 40").contains(" starts=500001 ")
+}
+
+test "no stray line from a rig holds up new limits for much over 1,000 results" (
+  stray: ResultNumber,
+) {
+  var state = steady_chart()
+  expect send(edit state, "RESULT m 41{" -0.5 0.5".repeat(20)}").starts_with("OK")
+  _ = send(edit state, "RESULT m {stray} 0 0 0", role: :rig)  // Three results always fill a batch.
+  expect send(edit state, "APPROVE m 21 40").contains(" baseline=2 ")
+  expect state.baseline_for("m", 542)?.number == 2  // This batch has results 1,083 and 1,084.
 }
 
 test "a baseline needs enough batches, and all of their results" {

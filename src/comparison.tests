@@ -1,9 +1,11 @@
 // Sends random requests to both the commands and the model in model.tests, and compares all that an
 // engineer can read of the findings after each one.
 import random
+import ./access { Role }
 import ./helpers { send }
 import ./model { Model, decimal, million }
 import ./state { State }
+import ./units { BatchSize }
 
 // A machine reads `origin` plus a whole number of ticks. Coarse ticks give ties, and ticks of a
 // millionth make the rounding matter.
@@ -92,11 +94,13 @@ fn Machine.draw_resend(self, edit rng: random.Rng) -> Step? {
 }
 
 // Takes a step in the model. Returns the request that should do the same, and its reply.
-fn take_step(edit model: Model, step: Step) -> (Text, Text) {
+fn take_step(edit model: Model, step: Step, role: Role) -> (Text, Text) {
   name = copy model.name
   match step {
-    :record(first, values) =>
-      ("RESULT {name} {first} {values.map(decimal).join(" ")}", model.record(first, values))
+    :record(first, values) => (
+      "RESULT {name} {first} {values.map(decimal).join(" ")}",
+      model.record(first, values, is_by_rig: role is :rig),
+    )
     :correct(number, from, to) => (
       "CORRECT {name} {number} {decimal(from)} {decimal(to)} typo",
       model.correct(number, from, to),
@@ -165,13 +169,14 @@ fn compare_with_model(seed: Int, sizes: (Int, Int)) -> Set<Text> {
     edit machine = machines[rng.below(2)]
     machine.model.now = Moment.from_seconds(second)
     step = machine.draw_step(edit rng) else continue
-    (request, reply) = take_step(edit machine.model, step)
-    expect send(edit state, request, machine.model.now) == reply
+    role: Role = if step is :record(_, _) { :rig } else { :engineer }
+    (request, reply) = take_step(edit machine.model, step, role)
+    expect send(edit state, request, machine.model.now, role: role) == reply
 
     // A client that lost the reply sends its request again, which changes nothing.
     if rng.below(4) == 0 {
-      repeated = send(edit state, request, machine.model.now + 1ms)
-      expect repeated == take_step(edit machine.model, step).1
+      repeated = send(edit state, request, machine.model.now + 1ms, role: role)
+      expect repeated == take_step(edit machine.model, step, role).1
       expect repeated == reply or repeated.starts_with("OK raised=0 withdrawn=0")
     }
 
@@ -218,4 +223,47 @@ test "the findings are just the model's, over runs that reach every trigger and 
     "withdrawn by CORRECT",
     "withdrawn by RECALIBRATE",
   ]
+}
+
+// How far above its chart's highest result a line begins.
+table Leap   | size: Int {
+  far_back   | -1_500
+  back       | -2
+  next       | 1
+  near_limit | 999
+  at_limit   | 1_000
+  past_limit | 1_001
+  far_ahead  | 2_500
+}
+
+type Length = Int where 1 <= it <= 12
+data Line { is_on_m: Bool, role: Role, leap: Leap, length: Length, is_in_spec: Bool }
+
+test "lines that skip numbers get the model's replies, and anyone can resend a confirmed one" (
+  size: BatchSize,
+  lines: List<Line>,
+) {
+  var state = State {}, confirmed = List<Text>()
+  var models = [Model("m", size, 0, million), Model("m2", size, 0, million)]
+  for model in models {
+    expect send(edit state, "CHART {model.name} {size} 0 1") == "OK"
+  }
+
+  for line in lines {
+    edit model = models[if line.is_on_m { 0 } else { 1 }]
+    first = max(model.last_result() + line.leap.size, 1)
+    values = List.filled(line.length, if line.is_in_spec { 0 } else { 2 * million })
+    (request, reply) = take_step(edit model, :record(first, values), line.role)
+    expect send(edit state, request, role: line.role) == reply
+    expect send(edit state, "STATUS {model.name}").contains(" last-result={model.last_result()} ")
+    if reply.starts_with("OK") { confirmed.push(request) }
+  }
+
+  for request in confirmed {
+    for role in Role.all {
+      expect send(edit state, request, role: role) == "OK raised=0 withdrawn=0"
+    }
+  }
+
+  for model in models { _ = expect_same(model, edit state) }
 }

@@ -1,5 +1,6 @@
 // Runs requests on a plain State, with no network and no disk.
 import server/saved_state
+import ./access { Role }
 import ./commands
 import ./history { Stamp }
 import ./protocol
@@ -9,9 +10,15 @@ import ./units { Name }
 
 // Handles a request as talk.stet does, and checks the store's rules. A rejection's explanation is
 // left out of the reply.
-pub fn send(edit state: State, line: Str, now: Moment = Moment.epoch(), by: Name = "ann") -> Text {
+pub fn send(
+  edit state: State,
+  line: Str,
+  now: Moment = Moment.epoch(),
+  by: Name = "ann",
+  role: Role = :engineer,
+) -> Text {
   var draft = copy state, tx = saved_state.fake_tx("", now)
-  reply = respond(edit draft, line, Stamp { by, at: now }) catch e { return "ERR {e.name}" }
+  reply = respond(edit draft, line, role, Stamp { by, at: now }) catch e { return "ERR {e.name}" }
   saved_state.run_rules(state, draft, edit tx)
   expect tx.broken_rule is none
   state = draft
@@ -49,9 +56,9 @@ pub fn standing(state: State) -> List<Text> {
   copy lines[1..]
 }
 
-fn respond(edit state: State, line: Str, stamp: Stamp) -> Text {
+fn respond(edit state: State, line: Str, role: Role, stamp: Stamp) -> Text {
   match protocol.parse(line) {
     :query(query) => queries.run(state, query)
-    :command(command) => commands.run(edit state, command, stamp)
+    :command(command) => commands.run(edit state, command, role, stamp)
   }
 }

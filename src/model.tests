@@ -75,7 +75,9 @@ fn Model.figures(self, batch: Int) -> (Int, Int)? {
 
 fn Model.band_for(self, batch: Int) -> Band? { @bands.last_where(band => band.starts <= batch) }
 
-fn Model.last_batch(self) -> Int { (@values.keys().max() else 0) / @size }
+pub fn Model.last_result(self) -> Int { @values.keys().max() else 0 }
+
+fn Model.last_batch(self) -> Int { @last_result() / @size }
 
 fn Model.is_outside(self, value: Int) -> Bool { value < @low or value > @high }
 
@@ -131,11 +133,12 @@ fn Model.hits(self) -> List<Hit> {
 
 // ## Requests, which each return the reply that they should get
 
-pub fn Model.record(edit self, first: Int, values: [Int]) -> Text {
+pub fn Model.record(edit self, first: Int, values: [Int], is_by_rig: Bool) -> Text {
   for offset, value in values {
     if @sent.get(first + offset) is some(earlier) and earlier != value { return "ERR conflict" }
   }
 
+  if is_by_rig and first - @last_result() > 1_000 { return "ERR too_far_ahead" }
   for offset, value in values {
     if @sent.has(first + offset) { continue }
     @sent[first + offset] = value

@@ -57,11 +57,17 @@ fn answer_requests(edit connection: listener.Connection, user: User) {
 
 fn respond(user: User, line: [u8]) -> Text {
   // **A rig can only add results and ask for a status.**
-  claim before commands.run(_, command, _) { user.role is :engineer or command is :record(_, _, _) }
+  claim before commands.run(_, command, _, _) {
+    user.role is :engineer or command is :record(_, _, _)
+  }
+
   claim before queries.run(_, query) { user.role is :engineer or query is :status(_) }
 
   // **The history names whoever sent the command.**
-  claim before commands.run(_, _, stamp) { stamp.by == user.name }
+  claim before commands.run(_, _, _, stamp) { stamp.by == user.name }
+
+  // **A command is held to its sender's role.**
+  claim before commands.run(_, _, role, _) { role == user.role }
 
   request = protocol.parse(line)
   if not user.role.may_send(request) { fail Rejection.forbidden }
@@ -69,7 +75,10 @@ fn respond(user: User, line: [u8]) -> Text {
     :query(query) => store.read_state(database.state(), state => queries.run(state, query))
     :command(command) => database.change(
       rules.no_caller(),
-      (state, tx) => commands.run(edit state, command, Stamp { by: user.name, at: tx.now }),
+      (state, tx) => commands.run(edit state, command, user.role, Stamp {
+        by: user.name,
+        at: tx.now,
+      }),
     )
   }
 }
