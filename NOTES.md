@@ -8,7 +8,6 @@ SPEC.md is a short brief. These are the guesses that its owner should look at fi
 - **May a chart get a second baseline?** Yes, if an engineer approves one. It judges only batches after the latest complete one, so it can't clear a finding.
 - **Is a recalibration for a machine or for a chart?** For a chart, since each chart has its own result numbers. If a machine has several charts, record it on each.
 - **Who may correct a result?** Only an engineer, since a correction can withdraw a finding. A rig that resends a different value is refused.
-- **Should a mistyped result number be able to hold up new limits?** It can now. A later baseline starts after the highest complete batch, so after a stray `RESULT m 4100001 0 1`, an approval gets OK with `starts=2050002`, and STATUS shows it, but the old limits go on judging the real results. Over 2,500 stray batches also block a first baseline. The only way out is a new chart. The alternatives are to refuse a number that's far ahead, which also refuses a rig that really skips, or to let an engineer void results.
 - **May any rig write to any chart?** Yes, and a result doesn't record who sent it. So a rig with the wrong chart name takes another machine's result numbers, and that machine's own rig then gets `ERR conflict`. The alternative is to name each chart's rigs.
 - **Should a run or a trend continue past a lost result?** It doesn't. So if a rig loses a result in every eighth batch, a shift that stays inside the limits never raises a run. STATUS counts the incomplete batches. The alternative is to let an engineer mark a result as lost, and pass over its batch.
 - **Should APPROVE say which baseline it replaces?** It doesn't, so a resend can't be told from a new decision. If a colleague has approved another period in between, or corrected a value in this one, the resend makes a new baseline. That clears no finding. The alternative is one more argument, like CORRECT's old value.
@@ -21,6 +20,8 @@ SPEC.md is a short brief. These are the guesses that its owner should look at fi
 4. A finding stands for as long as its pattern is in the data, and no longer. None is missed, and one that a correction breaks is withdrawn.
 5. A finding says "out-of-spec" exactly when one of its measurements is outside the specification.
 6. A confirmed result is never lost or counted twice, and only an engineer's recorded correction changes it.
+7. No line from a rig is saved if it begins more than 1,000 above its chart's highest result, however many rigs are sending.
+8. A line of results that was confirmed gets OK whenever it's sent again, by anyone.
 
 ## Other rules
 - With a batch size of 5, results 1 to 5 are batch 1. A batch is charted once all of its results have arrived, and until then it interrupts a run or a trend. There's no way to skip a result.
@@ -32,6 +33,7 @@ SPEC.md is a short brief. These are the guesses that its owner should look at fi
 - A recalibration doesn't change the limits, and can't be taken back. A second one at the same result changes nothing, not even the note.
 - A run or a trend may continue into a new baseline. Each batch is compared with its own center line.
 - A finding that survives a correction keeps its number, and takes the new value and verdict. A withdrawn one keeps the values that it last stood with. If its pattern comes back, that's a new finding.
+- A line gets `ERR too_far_ahead` only if nothing else is wrong with it.
 - A rig that resends a result's original value gets OK, and doesn't undo a correction.
 - A CORRECT whose result has the new value already gets OK only if the history has a correction of that result with both values, or if the two values are equal.
 - A CORRECT takes effect once. If it has been undone, the same engineer needs a different note to make it again, and otherwise gets `ERR superseded`.

@@ -38,7 +38,7 @@ A request is one line of UTF-8, up to 4,096 bytes long. The reply is `OK …` or
 |-|-|
 | `AUTH token` | Signs in. It has to be the first line. A rig may then send only RESULT and STATUS. |
 | `CHART chart size low high` | Creates a chart, with 2 to 10 results in a batch, and its specification. |
-| `RESULT chart number value…` | Records results from that number on. They count from 1, and may come in any order. |
+| `RESULT chart number value…` | Records results from that number on. They count from 1, and may come in any order, but a rig can't skip far ahead (see below). |
 | `APPROVE chart first last` | Freezes limits from a period of 20 to 1,000 complete batches. |
 | `RECALIBRATE chart number note…` | Records that the machine was recalibrated just before that result. |
 | `CORRECT chart number old new note…` | Changes a result's value, on the record. `old` has to be its present value. |
@@ -65,6 +65,11 @@ A value is an exact decimal of up to six places, between -1e9 and 1e9. A chart's
 | `trend-up`, `trend-down` | Six batch means in a row that keep rising, or keep falling |
 | `result-out-of-spec` | One result outside the specification, even with no baseline |
 
+### Result numbers that skip ahead
+A rig's RESULT gets `ERR too_far_ahead` if its first number is more than 1,000 above the chart's highest result number. That's `last-result` in STATUS, which is 0 on an empty chart. The rest of the line may run on past the limit. An engineer has no such limit. So when a rig really skips, or joins a new chart with a high counter, an engineer sends its next result, and the rig can carry on from there.
+
+A wrong number that's within the 1,000, or that an engineer sends, can still hold up new limits. Every baseline but the first starts after the highest complete batch, and the old limits judge the batches before that. So **read `starts` in APPROVE's reply,** which is the first batch that the new limits judge.
+
 NOTES.md has the finer rules, and the questions that the brief left open.
 
 ## What's proved, and what isn't
@@ -78,7 +83,8 @@ The proofs are about calls that return. They assume that Stet's store works as i
 **Proved of every command:** only APPROVE adds limits, only RECALIBRATE adds a recalibration, and only CORRECT changes a value. So new results never bring new limits.
 
 **Proved of one step,** with where each proof stops:
-- **Who may do what.** A rig can only send results and ask for a status, and a command is stamped with its sender's name. Finding the name and the role from a token is only tested.
+- **Who may do what.** A rig can only send results and ask for a status, and a command is run with its sender's role and stamped with their name. Finding the name and the role from a token is only tested.
+- **Skipping ahead.** A rig's line is refused, and saves and raises nothing, if it begins more than 1,000 above its chart's highest stored result, or above 1,000 on an empty chart. That no other line gets `ERR too_far_ahead` is only tested, and so is that a confirmed line gets OK whoever sends it again.
 - **Saving results.** Each result of a line is stored as it was sent, in a slot of its own, and no earlier result changes. Saving is refused only if one was already sent with another value. A correction changes only the slot that it names, and only if that has the old value that it names. Parsing the line, and recognizing a correction that's sent again, are only tested.
 - **A batch's figures.** Its range is exact, and its mean is the exact one rounded to six places, with a half going to the even digit.
 - **Limits.** The center is the mean of the period's means, the mean limits are A2 times its mean range on each side, and the range limits are D3 and D4 times that range, with each step rounded in the same way. No values make this overflow, and a period is refused as flat exactly when its mean limits would have no width. The table of factors, and fetching the period's batches, are only tested.

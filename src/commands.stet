@@ -17,6 +17,10 @@ import ./units { BatchNumber, Name, ResultNumber, Value, max_number }
 // for. A batch can end four patterns, so this keeps the change to 10,000 rows.
 const max_batches_to_review = 2_500
 
+// How far above its chart's highest result a rig's line may begin. A later baseline starts after
+// the last complete batch, so a wild number would keep it from judging the real results.
+const max_rig_leap = 1_000
+
 // Returns the reply.
 pub fn run(edit state: State, command: Command, role: Role, stamp: Stamp) -> Text {
   // **Drift can't hide itself.** Only an approval brings new limits, only a recalibration that's
@@ -37,7 +41,7 @@ pub fn run(edit state: State, command: Command, role: Role, stamp: Stamp) -> Tex
       create(edit state, name, chart, stamp)
       "OK"
     }
-    :record(name, first, values) => reply(record(edit state, name, first, values, stamp.at))
+    :record(name, first, values) => reply(record(edit state, name, first, values, role, stamp.at))
     :approve(name, period) => {
       (baseline, tally) = approve(edit state, name, period, stamp)
       "{reply(tally)} {queries.baseline_line(baseline)}"
@@ -65,10 +69,17 @@ fn record(
   name: Name,
   first: ResultNumber,
   values: [Value],
+  role: Role,
   now: Moment,
 ) -> Tally {
+  claim only_adds_readings(old state, state)
+
   chart = state.chart(name)
   last = ResultNumber.of(first + values.size - 1) else fail Rejection.bad_number
+  if role is :rig and first > state.last_result(name, chart) + max_rig_leap {
+    fail Rejection.too_far_ahead
+  }
+
   save_results(edit state, name, chart, first, values)
   update_findings(edit state, name, chart.batch_of(first), chart.batch_of(last), now)
 }
@@ -216,11 +227,8 @@ spec fn reading_at(state: State, key: BatchKey, position: Int) -> Reading? {
 
 spec fn is_within_reach(state: State, name: Name, first: ResultNumber) -> Bool {
   chart = state.charts.row(name) else return false
-  first <= 1_000 or any batch: BatchNumber {
-    any position: Int {
-      reading_at(state, (name, batch), position) is not none
-        and first <= chart.first_result_of(batch) + position + 1_000
-    }
+  first <= 1_000 or any number: Int {
+    state.has_result(name, chart, number) and first <= number + 1_000
   }
 }
 

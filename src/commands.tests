@@ -70,8 +70,7 @@ test "a second baseline starts after the last complete batch, despite a lone str
   expect send(edit state, "BASELINES m 1").starts_with("OK 1\nbaseline=2 ")
 }
 
-// NOTES.md asks whether this should be so.
-test "a stray batch that's complete postpones a second baseline until after it" {
+test "an engineer's stray batch that's complete postpones a second baseline until after it" {
   var state = steady_chart()
   expect send(edit state, batches_with_means(500_000, [0.0])).starts_with("OK")
   expect send(edit state, batches_with_means(21, List.filled(20, 3.0))).starts_with("OK")

@@ -59,21 +59,13 @@ fn status_line(state: State, name: Name) -> Text {
     "chart={name}",
     "batch-size={chart.batch_size}",
     "spec={show(chart.specification.low)}..{show(chart.specification.high)}",
-    "last-result={last_result(state, name, chart)}",
+    "last-result={state.last_result(name, chart)}",
     "complete-batches={complete}",
     "incomplete-batches={state.batches.count_under(name) - complete}",
     "baseline={state.latest_baseline(name).map(baseline => "{baseline.number}") else "none"}",
     "standing={state.count_findings(name, :standing)}",
     "out-of-spec={state.count_findings(name, :out_of_spec)}",
   ].join(" ")
-}
-
-// Returns the highest number that has arrived, or 0 if none has.
-fn last_result(state: State, name: Name, chart: Chart) -> Int {
-  [(key, batch)] = state.batches.all().under(name).reversed().limit(1).to_list()[..] else return 0
-  position =
-    batch.slots.find_last_where(slot => slot is not none) else panic("a stored batch has a result")
-  chart.first_result_of(key.1) + position
 }
 
 fn batch_line(chart: Chart, number: BatchNumber, batch: Batch) -> Text {

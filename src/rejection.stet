@@ -17,6 +17,7 @@ pub table Rejection | explanation: Str {
   no_result         | "that result hasn't arrived"
   no_finding        | "the chart has no such finding"
   conflict          | "that result was already sent with another value"
+  too_far_ahead     | "a rig may begin at most 1000 above last-result, but an engineer can send this result"
   stale_value       | "that result doesn't have the value that you're correcting"
   superseded        | "you made that correction and it was undone, so give a new note to redo it"
   bad_period        | "a baseline period is 20 to 1000 batches long"

@@ -91,6 +91,9 @@ def send_from_many_rigs(ann):
     rigs, each = 100, 50
     ann.ask("CHART busy 5 -9 9")
 
+    # An engineer sends the last result, since a rig may get over 1,000 ahead of the others.
+    ann.ask(f"RESULT busy {rigs * each} {(rigs - 1) % 7}")
+
     def run_rig(index):
         rig = Client(RIG)
         for turn in range(each):
