@@ -316,13 +316,15 @@ test "a correction that's sent again doesn't undo a colleague's reversal of it" 
   })
 }
 
+const too_far_ahead = "ERR too_far_ahead a rig may begin at most 1000 above last-result, but an engineer can send this result"
+
 test "a rig's wild result number doesn't hold up new limits" {
   with_server(() => {
     for name in ["ann", "rig"] { sign_in(name, name) }
     expect send("ann", "CHART m 2 -10 10") == "OK"
     expect send("rig", "RESULT m 1{" -1 1".repeat(20)}") == "OK raised=0 withdrawn=0"
     expect send("ann", "APPROVE m 1 20").starts_with("OK")
-    expect send("rig", "RESULT m 4100001 0 1").starts_with("ERR too_far_ahead ")
+    expect send("rig", "RESULT m 4100001 0 1") == too_far_ahead
     expect send("rig", "STATUS m")
       .contains(" last-result=40 complete-batches=20 incomplete-batches=0 ")
 
@@ -331,5 +333,86 @@ test "a rig's wild result number doesn't hold up new limits" {
       == "OK raised=0 withdrawn=0 baseline=2 period=21..40 starts=41"
         + " center=0 mean-limits=-1.88..1.88 range-limits=0..3.267"
     expect send("rig", "RESULT m 81 2.5 3") == "OK raised=1 withdrawn=0"
+
+    // A refused line raises nothing, and only a line's first number counts.
+    expect send("rig", "RESULT m 1083 99") == too_far_ahead
+    expect send("rig", "STATUS m").ends_with(" standing=1 out-of-spec=0")
+    for request in ["RESULT m 1082 0 0 0", "RESULT m 83 0 0", "RESULT m 1082 0 0 0"] {
+      expect send("rig", request) == "OK raised=0 withdrawn=0"
+      expect send("rig", "STATUS m").contains(" last-result=1084 ")
+    }
+
+    // The limit survives a restart, and follows a result whose batch is incomplete.
+    power_loss()
+    start([])
+    sign_in("after", "rig")
+    expect send("after", "RESULT m 2085 0") == too_far_ahead
+    for number in [2084, 3084] {
+      expect send("after", "RESULT m {number} 0") == "OK raised=0 withdrawn=0"
+    }
+  })
+}
+
+test "a rig carries on from a high number once an engineer has sent it" {
+  with_server(() => {
+    set_up_chart()  // The results of m give a rig no more room on e.
+    expect send("ann", "CHART e 5 -1 1") == "OK"
+    expect send("rig", "RESULT e 1001 0") == too_far_ahead
+    expect send("rig", "STATUS e").contains(" last-result=0 ")
+    expect send("rig", "RESULT e 1000 0") == "OK raised=0 withdrawn=0"
+
+    expect send("rig", "RESULT e 50001 0.5") == too_far_ahead
+    expect send("ann", "RESULT e 50001 0.5") == "OK raised=0 withdrawn=0"
+    expect send("rig", "RESULT e 50001 0.5 0.25") == "OK raised=0 withdrawn=0"
+    expect send("rig", "STATUS e")
+      .contains(" last-result=50002 complete-batches=0 incomplete-batches=2 ")
+  })
+}
+
+test "a line that's too far ahead and has another fault is told of that one" {
+  with_server(() => {
+    for name in ["ann", "rig"] { sign_in(name, name) }
+    expect send("ann", "CHART e 5 -1 1") == "OK"
+    expect send("rig", "RESULT nowhere 900000 1").starts_with("ERR no_chart ")
+    expect send("rig", "RESULT e 900000 abc").starts_with("ERR bad_value ")
+    expect send("rig", "RESULT e 1000000000000000 0 0").starts_with("ERR bad_number ")
+  })
+}
+
+test "rigs that skip at once are each held to the results that were saved before theirs" {
+  with_server(() => {
+    set_up_chart()
+    numbers = [1040, 2040, 3040, 4041]
+    for number in numbers { sign_in("rig-{number}", "rig") }
+    replies = simulate(
+      only: [],
+      () => tasks.map(numbers, number => send("rig-{number}", "RESULT m {number} 0")),
+    )
+
+    // Each of the first three needs the one before it, and the last is out of reach of them all.
+    saved = replies.count(reply => reply != too_far_ahead)
+    expect 1 <= saved <= 3 and replies[..saved].all(reply => reply == "OK raised=0 withdrawn=0")
+    expect send("rig", "STATUS m")
+      .contains(" last-result={numbers[saved - 1]} complete-batches=20 incomplete-batches={saved} ")
+  })
+}
+
+test "whatever fails, a rig's line isn't saved without the engineer's result that let it in" {
+  with_server(() => {
+    set_up_chart()
+    (_, reply) = simulate(
+      () => tasks.all(() => send("ann", "RESULT m 5000 0"), () => send("rig", "RESULT m 6000 0"))
+    )
+    let_writes_finish()
+
+    sign_in("after", "ann")
+    batches = send("after", "BATCHES m 20")
+    (has_engineers, has_rigs) = (batches.contains("batch=2500 "), batches.contains("batch=3000 "))
+    expect has_engineers or not has_rigs
+    expect has_rigs or not reply.starts_with("OK")
+
+    sign_in("rig-again", "rig")
+    expect send("rig-again", "RESULT m 6000 0")
+      == if has_engineers { "OK raised=0 withdrawn=0" } else { too_far_ahead }
   })
 }

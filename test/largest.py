@@ -84,7 +84,7 @@ def send_the_longest_line(ann):
     ann.ask("APPROVE wild 1 20")
     request = "RESULT wild 41" + " 9" * 2_041
     assert len(request) == 4_096
-    assert ann.timed(request) == f"OK raised={2_041 + 1_020 + (1_020 - 8)} withdrawn=0"
+    assert Client(RIG).timed(request) == f"OK raised={2_041 + 1_020 + (1_020 - 8)} withdrawn=0"
 
 
 def send_from_many_rigs(ann):
