@@ -1,18 +1,5 @@
 # Notes
 
-## Open questions
-SPEC.md is a short brief. These are the guesses that its owner should look at first.
-
-- **How long is a "long run" or a "steady climb"?** Nelson's rules are used: nine batch means on one side of the center line, and six that each rise (or each fall). A longer stretch raises a finding at every further batch, each with its own nine or six.
-- **What happens to a batch that a recalibration falls inside?** It's still held against the limits, so that recording a recalibration can't hide a jump, but it's part of no run or trend. Batches aren't renumbered.
-- **May a chart get a second baseline?** Yes, if an engineer approves one. It judges only batches after the latest complete one, so it can't clear a finding.
-- **Is a recalibration for a machine or for a chart?** For a chart, since each chart has its own result numbers. If a machine has several charts, record it on each.
-- **Who may correct a result?** Only an engineer, since a correction can withdraw a finding. A rig that resends a different value is refused.
-- **May any rig write to any chart?** Yes, and a result doesn't record who sent it. So a rig with the wrong chart name takes another machine's result numbers, and that machine's own rig then gets `ERR conflict`. The alternative is to name each chart's rigs.
-- **Should a run or a trend continue past a lost result?** It doesn't. So if a rig loses a result in every eighth batch, a shift that stays inside the limits never raises a run. STATUS counts the incomplete batches. The alternative is to let an engineer mark a result as lost, and pass over its batch.
-- **Should APPROVE say which baseline it replaces?** It doesn't, so a resend can't be told from a new decision. If a colleague has approved another period in between, or corrected a value in this one, the resend makes a new baseline. That clears no finding. The alternative is one more argument, like CORRECT's old value.
-- **Should a first baseline be able to reach back over 2,500 batches?** It can't, since other writers wait while it reviews them. An older period can only be approved as a second baseline, so it never judges the batches that have already arrived, and drift among those can be missed. The alternative is to review them in the background.
-
 ## Rules that must always hold
 1. Approved limits never move. No later result, correction or baseline changes the limits that a batch was judged by.
 2. A run or a trend never spans a recorded recalibration, even one that's recorded late.
@@ -24,18 +11,22 @@ SPEC.md is a short brief. These are the guesses that its owner should look at fi
 8. A line of results that was confirmed gets OK whenever it's sent again, by anyone.
 
 ## Other rules
-- With a batch size of 5, results 1 to 5 are batch 1. A batch is charted once all of its results have arrived, and until then it interrupts a run or a trend. There's no way to skip a result.
+- With a batch size of 5, results 1 to 5 are batch 1. A batch is charted once all of its results have arrived, and until then it interrupts a run or a trend. A missing result may yet arrive, so there's no way to mark it as lost.
+- A run of over nine batches, or a trend of over six, raises a finding at every further batch, each with its own nine or six.
 - A figure that's exactly on a limit, or a value at an end of the specification, is within it. A mean on the center line ends a run, and two equal means end a trend.
 - Means and limits are rounded to six places, with halves going to the even digit, and are compared as they're shown.
-- A chart's first baseline judges every batch from the start of its own period on, including those that have already arrived. Earlier batches are only held against the specification. The period has to begin within the chart's latest 2,500 batches. To use an older one, approve a recent one first.
+- A chart's first baseline judges every batch from the start of its own period on, including those that have already arrived. Earlier batches are only held against the specification.
+- A later baseline judges only batches after the highest complete one, so it can't clear a finding.
 - A period isn't refused for having findings or a recalibration in it, since that's the engineer's call. One that varies too little to give limits is.
 - A correction inside a baseline period leaves the limits alone. Approving that period again then makes a new baseline.
+- A recalibration is for one chart, since each has its own result numbers. If a machine has several charts, record it on each.
+- A batch with a recalibration inside it is still held against the limits, so that recording one can't hide a jump, but it's part of no run or trend. Batches aren't renumbered.
 - A recalibration doesn't change the limits, and can't be taken back. A second one at the same result changes nothing, not even the note.
 - A run or a trend may continue into a new baseline. Each batch is compared with its own center line.
 - A finding that survives a correction keeps its number, and takes the new value and verdict. A withdrawn one keeps the values that it last stood with. If its pattern comes back, that's a new finding.
 - A line gets `ERR too_far_ahead` only if nothing else is wrong with it.
-- A rig that resends a result's original value gets OK, and doesn't undo a correction.
+- A rig that resends a result's original value gets OK, and doesn't undo a correction. One that sends another value gets `ERR conflict`, since only an engineer may correct a result.
 - A CORRECT whose result has the new value already gets OK only if the history has a correction of that result with both values, or if the two values are equal.
 - A CORRECT takes effect once. If it has been undone, the same engineer needs a different note to make it again, and otherwise gets `ERR superseded`.
-- An APPROVE changes nothing if the chart's latest baseline has the same period and limits.
+- An APPROVE changes nothing if the chart's latest baseline has the same period and limits. It doesn't name the baseline that it replaces, so a resend makes a new one if another period was approved in between, or if a correction means that this period now gives other limits.
 - A chart's batch size and specification can't be changed, and nothing is ever deleted.

@@ -70,7 +70,12 @@ A rig's RESULT gets `ERR too_far_ahead` if its first number is more than 1,000 a
 
 A wrong number that's within the 1,000, or that an engineer sends, can still hold up new limits. Every baseline but the first starts after the highest complete batch, and the old limits judge the batches before that. So **read `starts` in APPROVE's reply,** which is the first batch that the new limits judge.
 
-NOTES.md has the finer rules, and the questions that the brief left open.
+NOTES.md has the finer rules.
+
+## Before you trust a chart
+- **A rig can write to the wrong chart.** Any rig may write to any chart, since rigs move between machines, and a result doesn't record who sent it. A rig with the wrong chart's name has its results charted as that machine's. It also takes those result numbers, so the machine's own rig gets `ERR conflict` when it sends other values for them.
+- **Missing results can hide a shift.** A batch that lacks a result isn't held against the limits, and it interrupts runs and trends. So if a rig loses a result in every eighth batch, a shift that stays inside the limits never raises a run. To find them, read `incomplete-batches` in STATUS, and look for `?` in BATCHES. Neither shows a batch that has no results at all, so also look for gaps in the batch numbers that BATCHES lists, and compare `last-result` with the rig's own counter.
+- **A first baseline has to begin within the latest 2,500 batches,** or APPROVE gets `ERR old_period`. That counts the batches that have any result, up to the highest complete one. You can approve an older period as a second baseline, but then it never judges the batches that are already complete, so drift among those can be missed.
 
 ## What's proved, and what isn't
 The proofs are about calls that return. They assume that Stet's store works as it says, including that a write which panics or is refused saves nothing.
@@ -99,7 +104,7 @@ The proofs are about calls that return. They assume that Stet's store works as i
 - A judged batch never gets other limits, and a batch has its chart's size.
 
 **Only tested:**
-- That valid requests are accepted, and the text of replies. A model that works out every finding from scratch is compared with two charts at once, over every batch size, decimal values, periods of 20 to 31 batches, resends and refusals. That covers the limits, the history, and each finding in full, standing or withdrawn.
+- That valid requests are accepted, and the text of replies. A model that works out every finding from scratch is compared with two charts at once, over every batch size, decimal values, periods of 20 to 31 batches, skipped numbers, resends and refusals. That covers the limits, the history, and each finding in full, standing or withdrawn.
 - That confirmed writes survive races, crashes and a full disk, and that the largest requests go through.
 - That a client without a token gets the same refusal however close its guess is.
 

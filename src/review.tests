@@ -41,6 +41,18 @@ test "a late result completes a trend, and sending it again raises nothing" {
   expect standing(state) == ["1 trend-up unusual 39..50"]
 }
 
+test "a batch with no results interrupts a run, and only shows as a gap in the batches" {
+  var state = steady_chart()
+  for first in [21, 30] {
+    expect send(edit state, batches_with_means(first, List.filled(8, 0.5)))
+      == "OK raised=0 withdrawn=0"
+  }
+
+  expect send(edit state, "STATUS m").contains(" incomplete-batches=0 ")
+  expect send(edit state, "BATCHES m 28").starts_with("OK 8\nbatch=30 ")
+  expect send(edit state, batches_with_means(29, [0.5])) == "OK raised=9 withdrawn=0"
+}
+
 test "the first baseline judges what arrived before it was approved" {
   start = steady_start()
   var state = state_after([start[0], start[1], batches_with_means(500, [5.0])])
