@@ -9,6 +9,11 @@
 6. A confirmed result is never lost or counted twice, and only an engineer's recorded correction changes it.
 7. No line from a rig is saved if it begins more than 1,000 above its chart's highest result, however many rigs are sending.
 8. A line of results that was confirmed gets OK whenever it's sent again, by anyone.
+9. Every standing finding is in exactly one episode, and no withdrawn one is in any.
+10. A standing finding is open unless a recorded acknowledgement took it in after it was raised and after its values last changed.
+11. Acknowledging changes no result, limit or verdict, and never affects which findings are raised or withdrawn, or where an episode begins and ends.
+12. An acknowledgement is saved whole or not at all, however many findings it takes in, with one entry in the history. One that's in the history never takes effect again.
+13. RESULT and STATUS don't slow down as an episode grows.
 
 ## Other rules
 - With a batch size of 5, results 1 to 5 are batch 1. A batch is charted once all of its results have arrived, and until then it interrupts a run or a trend. A missing result may yet arrive, so there's no way to mark it as lost.
@@ -29,4 +34,8 @@
 - A CORRECT whose result has the new value already gets OK only if the history has a correction of that result with both values, or if the two values are equal.
 - A CORRECT takes effect once. If it has been undone, the same engineer needs a different note to make it again, and otherwise gets `ERR superseded`.
 - An APPROVE changes nothing if the chart's latest baseline has the same period and limits. It doesn't name the baseline that it replaces, so a resend makes a new one if another period was approved in between, or if a correction means that this period now gives other limits.
+- An ACKNOWLEDGE that finds nothing open isn't recorded, so the same line can take effect later, once a correction has opened a finding again.
+- A finding that a correction has opened stays open if the correction is undone.
+- EPISODES leaves out an episode that begins at or below `after`, even if it runs on past it.
+- A line is checked before its sender's role is, so a rig's ACKNOWLEDGE with `first` above `last` gets `ERR bad_arguments`, and not `ERR forbidden`.
 - A chart's batch size and specification can't be changed, and nothing is ever deleted.
