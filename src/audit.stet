@@ -43,7 +43,7 @@ pub fn entries_are_true(before: State, after: State) -> Bool {
     }
     some(:recalibrated(recalibration)) =>
       after.recalibrations.get((name, recalibration.before_result)) == number
-    some(:created) | some(:approved(_)) | none => true
+    some(:created) | some(:approved(_)) | some(:acknowledged(_, _)) | none => true
   })
 }
 
@@ -72,7 +72,7 @@ pub fn withdrawals_have_causes(before: State, after: State) -> Bool {
     match after.history.get((name, cause))?.event {
       some(:corrected(correction)) => first <= correction.result_number <= last
       some(:recalibrated(recalibration)) => first < recalibration.before_result <= last
-      some(:created) | some(:approved(_)) | none => false
+      some(:created) | some(:approved(_)) | some(:acknowledged(_, _)) | none => false
     }
   })
 }

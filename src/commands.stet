@@ -4,8 +4,9 @@
 import ./access { Role }
 import ./batches { Batch, Reading }
 import ./charts { Chart, Period }
-import ./history { Correction, Entry, Recalibration, Stamp }
+import ./history { Acknowledgement, Correction, Entry, Recalibration, Stamp }
 import ./limits { Limits, max_baseline_batches, min_baseline_batches }
+import ./marks
 import ./protocol { Command }
 import ./queries
 import ./rejection { Rejection }
@@ -48,6 +49,7 @@ pub fn run(edit state: State, command: Command, role: Role, stamp: Stamp) -> Tex
     }
     :correct(name, correction) => reply(correct(edit state, name, correction, stamp))
     :recalibrate(name, recalibration) => reply(recalibrate(edit state, name, recalibration, stamp))
+    :acknowledge(name, request) => "OK acknowledged={acknowledge(edit state, name, request, stamp)}"
   }
 }
 
@@ -169,6 +171,24 @@ fn recalibrate(edit state: State, name: Name, recalibration: Recalibration, stam
   entry = state.add_entry(name, Entry { stamp, event: :recalibrated(recalibration) })
   state.recalibrations.insert(key, entry)
   update_findings(edit state, name, batch, batch, stamp.at, cause: entry)
+}
+
+// Returns how many findings it acknowledged.
+fn acknowledge(edit state: State, name: Name, request: Acknowledgement, stamp: Stamp) -> Int {
+  chart = state.chart(name)
+  if not state.findings.has((name, request.latest)) { fail Rejection.no_finding }
+
+  // A resend mustn't close a finding that a correction has opened again.
+  if state.has_acknowledgement(name, stamp.by, request) { return 0 }
+
+  within = state.standing_within(name, chart, request.batches)
+  open = marks.open_among(state, name, within.filter(number => number <= request.latest))
+  count = open.sum(span => span.size())
+  if count == 0 { return 0 }
+
+  entry = state.add_entry(name, Entry { stamp, event: :acknowledged(request, count) })
+  for span in open { marks.add(edit state, name, span, entry) }
+  count
 }
 
 // A chart's first baseline judges its own period too, which shows whether that was stable. A later

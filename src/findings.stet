@@ -1,5 +1,5 @@
 // What an engineer is told about, and how serious it is.
-import ./charts { Specification }
+import ./charts { Chart, Specification }
 import ./patterns { Measurements, Pattern }
 import ./units { BatchNumber }
 
@@ -37,6 +37,11 @@ pub data Finding {
   specification: Specification,
   raised: Moment,
   withdrawn_by: Int? = none,
+}
+
+// A finding covers the batches from this one through `batch`.
+pub fn Finding.first_batch(self, chart: Chart) -> BatchNumber {
+  chart.batch_of(@signal.measurements.first)
 }
 
 pub fn Finding.verdict(self) -> Verdict {

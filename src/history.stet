@@ -1,4 +1,5 @@
 // The record of what engineers did to a chart.
+import ./charts { Period }
 import ./units { Name, Note, ResultNumber, Value }
 
 // Who sent a command, and when it was carried out.
@@ -9,11 +10,16 @@ pub data Correction { result_number: ResultNumber, from: Value, to: Value, reaso
 // The machine was recalibrated just before it measured this result.
 pub data Recalibration { before_result: ResultNumber, note: Note }
 
+// An engineer has dealt with the findings that lie wholly within these batches, up to the number
+// `latest`.
+pub data Acknowledgement { batches: Period, latest: Int, note: Note }
+
 pub type Event =
   | created
   | approved(baseline: Int)
   | corrected(Correction)
   | recalibrated(Recalibration)
+  | acknowledged(request: Acknowledgement, findings: Int)
 
 pub data Entry { stamp: Stamp, event: Event }
 

@@ -92,6 +92,7 @@ test "a rig can't do an engineer's work" {
       "APPROVE m 1 20",
       "CORRECT m 1 5 0 oops",
       "RECALIBRATE m 1 oops",
+      "ACKNOWLEDGE m 1 1 1 fine",
     ] {
       expect send("rig", request) == "ERR forbidden only an engineer may do that"
     }
@@ -311,7 +312,7 @@ test "a correction that's sent again doesn't undo a colleague's reversal of it" 
     start([])
     sign_in("ann-again", "ann")
     expect send("ann-again", "CORRECT m 41 11 1 typo").starts_with("ERR superseded ")
-    expect send("ann-again", "STATUS m").ends_with(" out-of-spec=1")
+    expect send("ann-again", "STATUS m").ends_with(" out-of-spec=1 open=1 open-out-of-spec=1")
     expect send("ann-again", "CORRECT m 41 11 1 checked with bo") == "OK raised=0 withdrawn=1"
   })
 }
@@ -336,7 +337,7 @@ test "a rig's wild result number doesn't hold up new limits" {
 
     // A refused line raises nothing, and only a line's first number counts.
     expect send("rig", "RESULT m 1083 99") == too_far_ahead
-    expect send("rig", "STATUS m").ends_with(" standing=1 out-of-spec=0")
+    expect send("rig", "STATUS m").ends_with(" standing=1 out-of-spec=0 open=1 open-out-of-spec=0")
     for request in ["RESULT m 1082 0 0 0", "RESULT m 83 0 0", "RESULT m 1082 0 0 0"] {
       expect send("rig", request) == "OK raised=0 withdrawn=0"
       expect send("rig", "STATUS m").contains(" last-result=1084 ")

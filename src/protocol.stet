@@ -1,7 +1,7 @@
 // Parses a line into a request. README.md lists the commands.
 import ./charts { Chart, Period, Specification }
 import ./findings { Filter }
-import ./history { Correction, Recalibration }
+import ./history { Acknowledgement, Correction, Recalibration }
 import ./rejection { Rejection }
 import ./units { Amount, BatchNumber, BatchSize, Name, Note, ResultNumber, Value }
 
@@ -22,6 +22,7 @@ pub type Command =
   | approve(name: Name, period: Period)
   | correct(name: Name, correction: Correction)
   | recalibrate(name: Name, recalibration: Recalibration)
+  | acknowledge(name: Name, request: Acknowledgement)
 
 // Parses a connection's first line, and returns its token, which may have spaces in it.
 pub fn parse_sign_in(line: [u8]) -> Text {
@@ -53,6 +54,9 @@ pub fn parse(line: [u8]) -> Request {
       before_result: parse_number(number),
       note: parse_note(words[3..]),
     }))
+    ["ACKNOWLEDGE", name, first, last, latest, _, ..] => :command(
+      :acknowledge(parse_name(name), parse_acknowledgement(first, last, latest, words[5..]))
+    )
     ["STATUS", name] => :query(:status(parse_name(name)))
     ["CHARTS"] => :query(:charts(none))
     ["CHARTS", after] => :query(:charts(parse_name(after)))
@@ -70,7 +74,7 @@ pub fn parse(line: [u8]) -> Request {
 fn begins_with_command(line: [u8]) -> Bool {
   word = line.words().first()?.utf8() else return false
   word is "CHART" | "RESULT" | "APPROVE" | "CORRECT" | "RECALIBRATE" | "STATUS" | "CHARTS"
-    | "BATCHES" | "BASELINES" | "FINDINGS" | "FINDING" | "HISTORY"
+    | "BATCHES" | "BASELINES" | "FINDINGS" | "FINDING" | "HISTORY" | "ACKNOWLEDGE"
 }
 
 fn parse_chart(size: Str, low: Str, high: Str) -> Chart {
@@ -79,6 +83,17 @@ fn parse_chart(size: Str, low: Str, high: Str) -> Chart {
   (lowest, highest) = (parse_value(low), parse_value(high))
   if lowest >= highest { fail Rejection.bad_specification }
   Chart { batch_size, specification: Specification { low: lowest, high: highest } }
+}
+
+fn parse_acknowledgement(first: Str, last: Str, latest: Str, note: [Str]) -> Acknowledgement {
+  request = Acknowledgement {
+    batches: Period { first: parse_number(first), last: parse_number(last) },
+    latest: parse_number(latest),
+    note: parse_note(note),
+  }
+
+  if request.batches.first > request.batches.last { fail Rejection.bad_arguments }
+  request
 }
 
 fn parse_name(word: Str) -> Name { Name.of(word) else fail Rejection.bad_name }

@@ -11,6 +11,13 @@ test "a malformed request is told why" {
   expect parse("CHART a 2 1 {each("1", "0")}") fails :bad_specification
 }
 
+test "an acknowledgement's batches are compared once the rest of its line has passed" {
+  expect parse(each("ACKNOWLEDGE a 2 1 1 x", "ACKNOWLEDGE a 1 1 1")) fails :bad_arguments
+  expect parse("ACKNOWLEDGE é 2 1 1 x") fails :bad_name
+  expect parse("ACKNOWLEDGE a {each("0 1 1", "2 0 1", "2 1 0")} x") fails :bad_number
+  expect parse("ACKNOWLEDGE a 2 1 1 \u{202e}") fails :bad_note
+}
+
 test "no line makes the parser panic" (line: List<u8>) {
   _ = parse(line) catch _ { return }
 }
@@ -40,6 +47,7 @@ test "a line is an unknown command only if its first word is one" (rest: List<u8
     "FINDINGS",
     "FINDING",
     "HISTORY",
+    "ACKNOWLEDGE",
   )
   expect rejection_of(concat([word, " ", rest])) != "unknown_command"
   expect rejection_of(concat([word, "? ", rest])) == "unknown_command"

@@ -2,12 +2,13 @@
 import ./batches { Batch }
 import ./charts { Chart }
 import ./findings { Finding }
-import ./history { Correction, Entry, Recalibration }
+import ./history { Acknowledgement, Correction, Entry, Recalibration }
 import ./limits { Limits }
+import ./marks
 import ./patterns { Measurements }
 import ./protocol { Query }
 import ./rejection { Rejection }
-import ./state { Baseline, State }
+import ./state { Baseline, FindingKey, State }
 import ./statistics { Sample, mean, range }
 import ./units { BatchNumber, Name, show }
 
@@ -35,7 +36,7 @@ pub fn run(state: State, query: Query) -> Text {
       _ = state.chart(name)
       matching = state.findings.all_with_key(it => it.listed_in, (name, filter.name))
       rows = matching.after((name, after)).limit(page_size).to_list()
-      listing(rows.map(((key, finding)) => finding_line(key.1, finding)))
+      listing(rows.map(((key, finding)) => finding_line(state, key, finding)))
     }
     :finding(name, number) => listing(finding_in_full(state, name, number))
     :history(name, after) => {
@@ -65,6 +66,8 @@ fn status_line(state: State, name: Name) -> Text {
     "baseline={state.latest_baseline(name).map(baseline => "{baseline.number}") else "none"}",
     "standing={state.count_findings(name, :standing)}",
     "out-of-spec={state.count_findings(name, :out_of_spec)}",
+    "open={marks.count_open(state, name)}",
+    "open-out-of-spec={marks.count_open_out_of_spec(state, name)}",
   ].join(" ")
 }
 
@@ -91,26 +94,29 @@ fn limit_fields(limits: Limits) -> Text {
   ].join(" ")
 }
 
-fn finding_line(number: Int, finding: Finding) -> Text {
+fn finding_line(state: State, key: FindingKey, finding: Finding) -> Text {
   measurements = finding.signal.measurements
-  [
-    "finding={number}",
+  line = [
+    "finding={key.1}",
     "trigger={finding.signal.trigger.label()}",
     "verdict={finding.verdict().label}",
     "results={measurements.first}..{measurements.last()}",
     "raised={finding.raised}",
     "status={if finding.matches(:standing) { "standing" } else { "withdrawn" }}",
   ].join(" ")
+  mark = state.mark_of(key) else return line
+  "{line} acknowledged={mark.entry}"
 }
 
 // Lists each of a finding's batches with the limits that it was judged by, and then its results.
-// What withdrew it comes last.
+// What withdrew or acknowledged it comes last.
 fn finding_in_full(state: State, name: Name, number: Int) -> List<Text> {
   chart = state.chart(name)
-  finding = state.findings.get((name, number)) else fail Rejection.no_finding
+  key = (name, number)
+  finding = state.findings.get(key) else fail Rejection.no_finding
   Measurements { first, values } = finding.signal.measurements
 
-  var lines: List<Text> = [finding_line(number, finding)]
+  var lines: List<Text> = [finding_line(state, key, finding)]
   for offset, value in values {
     result_number = first + offset
     if finding.signal.trigger is :pattern(_) and chart.position_of(result_number) == 0 {
@@ -122,7 +128,7 @@ fn finding_in_full(state: State, name: Name, number: Int) -> List<Text> {
     lines.push("result={result_number} value={show(value)} spec={side}")
   }
 
-  if finding.withdrawn_by is some(cause) {
+  if (finding.withdrawn_by else state.mark_of(key)?.entry) is some(cause) {
     entry = state.history.get((name, cause)) else panic("entries are never removed")
     lines.push(entry_line(cause, entry))
   }
@@ -144,6 +150,7 @@ fn entry_line(number: Int, entry: Entry) -> Text {
       "corrected result={result_number} from={show(from)} to={show(to)} note={reason}"
     :recalibrated(Recalibration { before_result, note }) =>
       "recalibrated before-result={before_result} note={note}"
+    :acknowledged(Acknowledgement { batches, latest, note }, count) => "acknowledged batches={batches.first}..{batches.last} latest={latest} findings={count} note={note}"
   }
 
   "entry={number} at={entry.stamp.at} by={entry.stamp.by} event={event}"

@@ -4,6 +4,7 @@ part proofs/review
 
 import ./charts { Chart }
 import ./findings { Finding, Signal }
+import ./marks
 import ./patterns {
   Measurements, Pattern, Point, batches_needed, is_one_stretch, longest_pattern, looks_like, occurs,
 }
@@ -33,10 +34,12 @@ pub fn update_findings(
       match signals.first_where(signal => signal.is_same_as(finding.signal)) {
         some(signal) => if signal != finding.signal {
           state.findings.put(key, Finding { ..finding, signal })
+          marks.clear(edit state, key)
         }
         none => {
           entry = cause else panic("adding to a chart breaks no pattern")
           state.findings.put(key, Finding { ..finding, withdrawn_by: entry })
+          marks.clear(edit state, key)
           tally.withdrawn += 1
         }
       }

@@ -17,7 +17,8 @@ test "a sudden shift is unusual, unless one of its results is outside the specif
     "3 mean-below-limit out-of-spec 43..44",
   ]
   expect send(edit state, "FINDINGS m out-of-spec 2").starts_with("OK 1\nfinding=3 ")
-  expect send(edit state, "STATUS m").ends_with(" standing=3 out-of-spec=2")
+  expect send(edit state, "STATUS m")
+    .ends_with(" standing=3 out-of-spec=2 open=3 open-out-of-spec=2")
 }
 
 test "a result outside the specification is reported with no baseline and no complete batch" {

@@ -5,10 +5,11 @@ import ./audit
 import ./batches { Batch }
 import ./charts { Chart, Period }
 import ./findings { Filter, Finding }
-import ./history { Entry }
+import ./history { Acknowledgement, Entry }
 import ./limits { Limits }
 import ./patterns { longest_pattern }
 import ./rejection { Rejection }
+import ./spans { Span }
 import ./units { BatchNumber, Name, ResultNumber }
 
 pub type BatchKey = (Name, BatchNumber)
@@ -45,11 +46,30 @@ pub FindingIndexes is store.Indexes<FindingKey, Finding> {
 // So do its entries in the history.
 pub type EntryKey = (Name, Int)
 
-pub data EntryIndexes { corrects: store.Index<(Name, ResultNumber)> }
+pub data EntryIndexes {
+  corrects: store.Index<(Name, ResultNumber)>,
+  acknowledges: store.Index<(Name, BatchNumber, BatchNumber, Int)>,
+}
 
 pub EntryIndexes is store.Indexes<EntryKey, Entry> {
   fn add_keys(edit self, key: EntryKey, entry: Entry) {
     if entry.event is :corrected(correction) { @corrects.add((key.0, correction.result_number)) }
+    if entry.event is :acknowledged(request, _) {
+      @acknowledges.add((key.0, request.batches.first, request.batches.last, request.latest))
+    }
+  }
+}
+
+// Standing findings that one entry in the history acknowledged, and how many are out of spec.
+pub data Mark { findings: Span, entry: Int, out_of_spec: Size }
+
+// These keep each chart's totals, so that STATUS reads no marks.
+pub data MarkIndexes { findings: store.Index<Name>, out_of_spec: store.Index<Name> }
+
+pub MarkIndexes is store.Indexes<FindingKey, Mark> {
+  fn add_keys(edit self, key: FindingKey, mark: Mark) {
+    @findings.add_amount(key.0, mark.findings.size())
+    @out_of_spec.add_amount(key.0, mark.out_of_spec)
   }
 }
 
@@ -62,6 +82,8 @@ pub type State {
   pub recalibrations: store.Table<(Name, ResultNumber), Int> = store.Table(),
   pub findings: store.Table<FindingKey, Finding, store.OnDisk, FindingIndexes> = store.Table(),
   pub history: store.Table<EntryKey, Entry, store.OnDisk, EntryIndexes> = store.Table(),
+  // A mark has the key of its last finding, and no two overlap.
+  pub marks: store.Table<FindingKey, Mark, store.OnDisk, MarkIndexes> = store.Table(),
 }
 
 pub State is store.Tables
@@ -225,6 +247,41 @@ pub fn State.standing_findings(
   @findings.all_with_key(it => it.standing_at, (name, batch)).to_list()
 }
 
+// Returns the numbers of the standing findings that lie wholly within these batches. Only those
+// that end near the start could begin too early, so the other rows aren't read.
+pub fn State.standing_within(self, name: Name, chart: Chart, batches: Period) -> List<Int> {
+  edge = min(batches.first + longest_pattern - 1, batches.last)
+  near = @findings.all_by(it => it.standing_at).from((name, batches.first)).through((name, edge))
+  rest = @findings.all_by(it => it.standing_at).after((name, edge)).through((name, batches.last))
+  inside = near.to_list().filter(((_, finding)) => finding.first_batch(chart) >= batches.first)
+  inside.map(((key, _)) => key.1) + rest.keys().map(key => key.1)
+}
+
+// Returns the marks that overlap the span, in order.
+pub fn State.marks_on(self, name: Name, span: Span) -> List<Mark> {
+  var found = List<Mark>()
+  for row in @marks.all().under(name).from((name, span.first)) {
+    mark = row.value()
+    if mark.findings.first > span.last { break }
+    found.push(mark)
+  }
+
+  found
+}
+
+// Returns none unless the finding is acknowledged.
+pub fn State.mark_of(self, key: FindingKey) -> Mark? {
+  @marks_on(key.0, Span { first: key.1, last: key.1 }).first()
+}
+
+// Returns whether the history has this very request from this engineer.
+pub fn State.has_acknowledgement(self, name: Name, by: Name, request: Acknowledgement) -> Bool {
+  key = (name, request.batches.first, request.batches.last, request.latest)
+  @history.all_with_key(it => it.acknowledges, key).values().any(entry => {
+    entry.stamp.by == by and entry.event is :acknowledged(earlier, _) and earlier == request
+  })
+}
+
 // Returns the entries in the history that corrected this result.
 pub fn State.corrections_of(self, name: Name, number: ResultNumber) -> List<Entry> {
   @history.all_with_key(it => it.corrects, (name, number)).values()
@@ -232,6 +289,11 @@ pub fn State.corrections_of(self, name: Name, number: ResultNumber) -> List<Entr
 
 pub fn State.count_findings(self, name: Name, filter: Filter) -> Int {
   @findings.count_by(it => it.listed_in, (name, filter.name))
+}
+
+pub fn State.count_findings_in(self, name: Name, filter: Filter, span: Span) -> Size {
+  matching = @findings.all_with_key(it => it.listed_in, (name, filter.name))
+  matching.from((name, span.first)).through((name, span.last)).count()
 }
 
 pub fn State.add_finding(edit self, name: Name, take finding: Finding) {
