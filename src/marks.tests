@@ -71,3 +71,18 @@ test "an acknowledgement keeps to its chart, and isn't a resend on another" {
     expect send(edit state, "STATUS {name}").ends_with(" out-of-spec=1 open=0 open-out-of-spec=0")
   }
 }
+
+test "the open findings come in pages, which skip those that are acknowledged or withdrawn" {
+  var state = state_after([
+    "CHART m 2 0 1",
+    "RESULT m 1{" 2".repeat(300)}",
+    "ACKNOWLEDGE m 26 100 300 seen",
+    "CORRECT m 202 2 0 typo",
+  ])
+  page = send(edit state, "FINDINGS m open")
+  expect page.starts_with("OK 100\nfinding=1 ") and page.lines()[100].starts_with("finding=251 ")
+  expect send(edit state, "FINDINGS m open 251").starts_with("OK 49\nfinding=252 ")
+  expect send(edit state, "FINDINGS m open 60").starts_with("OK 99\nfinding=201 ")
+  expect send(edit state, "FINDINGS m open {each(300, Int.max_value())}") == "OK 0"
+  expect send(edit state, "FINDINGS nowhere open") == "ERR no_chart"
+}

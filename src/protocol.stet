@@ -13,6 +13,7 @@ pub type Query =
   | batches(name: Name, after: Int)
   | baselines(name: Name, after: Int)
   | findings(name: Name, filter: Filter, after: Int)
+  | open_findings(name: Name, after: Int)
   | finding(name: Name, number: Int)
   | history(name: Name, after: Int)
 
@@ -63,6 +64,8 @@ pub fn parse(line: [u8]) -> Request {
     ["BATCHES", name, ..] => :query(:batches(parse_name(name), parse_after(words[2..])))
     ["BASELINES", name, ..] => :query(:baselines(parse_name(name), parse_after(words[2..])))
     ["FINDINGS", name] => :query(:findings(parse_name(name), :standing, 0))
+    ["FINDINGS", name, "open", ..] =>
+      :query(:open_findings(parse_name(name), parse_after(words[3..])))
     ["FINDINGS", name, filter, ..] =>
       :query(:findings(parse_name(name), parse_filter(filter), parse_after(words[3..])))
     ["FINDING", name, number] => :query(:finding(parse_name(name), parse_number(number)))

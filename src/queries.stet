@@ -38,6 +38,16 @@ pub fn run(state: State, query: Query) -> Text {
       rows = matching.after((name, after)).limit(page_size).to_list()
       listing(rows.map(((key, finding)) => finding_line(state, key, finding)))
     }
+    :open_findings(name, after) => {
+      _ = state.chart(name)
+      var lines = List<Text>()
+      marks.scan_open(state, name, after, (key, finding) => {
+        lines.push(finding_line(state, key, finding))
+        lines.size < page_size
+      })
+
+      listing(lines)
+    }
     :finding(name, number) => listing(finding_in_full(state, name, number))
     :history(name, after) => {
       _ = state.chart(name)
