@@ -1,10 +1,12 @@
 // The checks in `State.rules` that compare one table with another. Each reads only the rows near
-// those that changed. None calls the code in commands.stet or review.stet, whose work it checks.
+// those that changed. None calls the code in commands.stet, review.stet or marks.stet, whose work
+// it checks.
 import ./batches { Batch }
 import ./charts { Chart }
 import ./findings { Signal }
 import ./history { Event }
 import ./patterns { Measurements, Pattern, Point, longest_pattern }
+import ./spans { Span }
 import ./state { State }
 import ./units { BatchNumber, Name, ResultNumber, Value }
 
@@ -91,6 +93,68 @@ pub fn withdrawn_patterns_are_gone(before: State, after: State) -> Bool {
       or not after.standing_findings(name, finding.batch)
         .any(((_, other)) => other.signal.is_same_as(finding.signal))
   })
+}
+
+// A mark's findings all stand and have no other mark, which STATUS's counts rely on.
+pub fn marks_fit(before: State, after: State) -> Bool {
+  after.marks.all_changes(before.marks, ((name, last), _, row) => {
+    mark = row else return true
+    last == mark.findings.last
+      and after.marks_on(name, mark.findings) == [mark]
+      and after.count_findings_in(name, :standing, mark.findings) == mark.findings.size()
+      and after.count_findings_in(name, :out_of_spec, mark.findings) == mark.out_of_spec
+  })
+}
+
+// A finding that's withdrawn, or given other values, is no longer acknowledged.
+pub fn changed_findings_are_unmarked(before: State, after: State) -> Bool {
+  after.findings.all_changes(before.findings, (key, old_finding, _) => {
+    old_finding is none or after.mark_of(key) is none
+  })
+}
+
+// Each mark is what's left of an earlier one, or else names a new acknowledgement and holds
+// findings that were open.
+pub fn marks_are_recorded(before: State, after: State) -> Bool {
+  after.marks.all_changes(before.marks, ((name, _), _, row) => {
+    mark = row else return true
+    match before.marks_on(name, mark.findings)[..] {
+      [] => not before.history.has((name, mark.entry))
+        and after.history.get((name, mark.entry))?.event is some(:acknowledged(_, _))
+      [earlier] =>
+        earlier.entry == mark.entry and mark.findings.without([earlier.findings]).is_empty()
+      else => false
+    }
+  })
+}
+
+// A new acknowledgement isn't a resend. It marked as many findings as it says, and only those that
+// it names, all of which had been raised.
+pub fn acknowledgements_are_true(before: State, after: State) -> Bool {
+  after.history.all_changes(before.history, ((name, number), _, row) => {
+    entry = row else return true
+    :acknowledged(request, count) = entry.event else return true
+    chart = before.charts.get(name) else return false
+    var marked = List<Span>()
+    _ = after.marks.all_changes(before.marks, (key, _, new_mark) => {
+      if key.0 == name and new_mark is some(mark) and mark.entry == number {
+        marked.push(mark.findings)
+      }
+
+      true
+    })
+
+    within = before.standing_within(name, chart, request.batches).sorted()
+    not before.has_acknowledgement(name, entry.stamp.by, request)
+      and count > 0
+      and count == marked.sum(span => span.size())
+      and marked.all(span => span.last <= request.latest and has_all(within, span))
+  })
+}
+
+// The numbers have to be in order, and all different.
+fn has_all(numbers: [Int], span: Span) -> Bool {
+  numbers.get(numbers.partition_point(number => number < span.first) + span.size() - 1) == span.last
 }
 
 // A chart's batches from `first` through `last`, some of which may have no results.

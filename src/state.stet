@@ -179,6 +179,20 @@ pub State is saved_state.Stored {
       "a finding is only withdrawn once its pattern is gone",
       audit.withdrawn_patterns_are_gone(before, after),
     )
+
+    tx.guard_rule("a mark fits its findings", audit.marks_fit(before, after))
+    tx.guard_rule(
+      "a finding that changes loses its mark",
+      audit.changed_findings_are_unmarked(before, after),
+    )
+    tx.guard_rule(
+      "only a recorded acknowledgement closes a finding",
+      audit.marks_are_recorded(before, after),
+    )
+    tx.guard_rule(
+      "an acknowledgement closes only what it names, once",
+      audit.acknowledgements_are_true(before, after),
+    )
   }
 }
 

@@ -295,3 +295,70 @@ test "charts, recalibrations and the history can't be removed" {
     .contains("a recalibration is")
   expect rule_broken_by(state => state.history.remove(("m", 1))).contains("history")
 }
+
+// Results 1 to 8 are out of spec, as findings 1 to 8. Entry 2 acknowledged findings 1 to 4, entry 3
+// opened finding 4 again, and entry 4 withdrew finding 8.
+fn partly_acknowledged() -> State {
+  state_after([
+    "CHART m 2 0 1",
+    "RESULT m 1{" 2".repeat(8)}",
+    "ACKNOWLEDGE m 1 2 4 seen",
+    "CORRECT m 4 2 3 typo",
+    "CORRECT m 8 2 0 typo",
+  ])
+}
+
+fn put_mark(edit state: State, first: Int, last: Int, entry: Int) {
+  span = Span { first, last }
+  state.marks.put(("m", last), Mark { findings: span, entry, out_of_spec: span.size() })
+}
+
+fn acknowledgement(first: BatchNumber, last: BatchNumber, latest: Int, count: Int) -> Event {
+  :acknowledged(Acknowledgement { batches: Period { first, last }, latest, note: "seen" }, count)
+}
+
+test "a mark can't overlap another, hold a finding that doesn't stand, or miscount" {
+  part = each(0..5)
+  expect rule_broken_in(partly_acknowledged(), state => match part {
+    0 => put_mark(edit state, 2, 2, 2)
+    1 => put_mark(edit state, 3, 4, 2)
+    2 => put_mark(edit state, 7, 8, 2)
+    3 => put_mark(edit state, 9, 9, 2)
+    else => {
+      _ = state.marks.update(("m", 3), mark => { mark.out_of_spec = 2 })
+    }
+  }) == "a mark fits its findings"
+}
+
+test "a finding can't stay acknowledged when its value changes" {
+  expect rule_broken_in(partly_acknowledged(), state => {
+    overwrite(edit state, 2, 2, 3)
+    _ = log(edit state, correction(2, 2, 3))
+    _ = state.findings.update(("m", 2), finding => { finding.signal.measurements.values[0] = 3 })
+  }).contains("loses its mark")
+}
+
+test "a finding can't be closed by an old entry or a missing one, or move to another entry" {
+  (first, last, entry) = each((4, 4, 2), (1, 4, 2), (5, 5, 5), (1, 3, 3))
+  expect rule_broken_in(partly_acknowledged(), state => {
+    if first == 1 { state.marks.remove(("m", 3)) }
+    put_mark(edit state, first, last, entry)
+  }).contains("only a recorded acknowledgement")
+}
+
+test "an acknowledgement can't close what it doesn't name, miscount, or be made twice" {
+  (event, first, last, is_allowed) = each(
+    (acknowledgement(3, 3, 6, 2), 5, 6, true),
+    (acknowledgement(3, 3, 6, 3), 5, 6, false),
+    (acknowledgement(3, 3, 5, 2), 5, 6, false),
+    (acknowledgement(3, 3, 7, 3), 4, 6, false),
+    (acknowledgement(3, 3, 7, 3), 5, 7, false),
+    (acknowledgement(1, 2, 4, 1), 4, 4, false),
+  )
+  broken = rule_broken_in(partly_acknowledged(), state => {
+    entry = log(edit state, event)
+    put_mark(edit state, first, last, entry)
+  })
+
+  expect if is_allowed { broken == "" } else { broken.contains("only what it names") }
+}
