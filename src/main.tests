@@ -93,6 +93,9 @@ test "a rig can't do an engineer's work" {
       "CORRECT m 1 5 0 oops",
       "RECALIBRATE m 1 oops",
       "ACKNOWLEDGE m 1 1 1 fine",
+      "EPISODES m",
+      "EPISODE m 1",
+      "FINDINGS m open",
     ] {
       expect send("rig", request) == "ERR forbidden only an engineer may do that"
     }

@@ -1,5 +1,6 @@
 // Parses a line into a request. README.md lists the commands.
 import ./charts { Chart, Period, Specification }
+import ./episodes { EpisodeFilter }
 import ./findings { Filter }
 import ./history { Acknowledgement, Correction, Recalibration }
 import ./rejection { Rejection }
@@ -15,6 +16,8 @@ pub type Query =
   | findings(name: Name, filter: Filter, after: Int)
   | open_findings(name: Name, after: Int)
   | finding(name: Name, number: Int)
+  | episodes(name: Name, filter: EpisodeFilter, after: Int)
+  | episode(name: Name, batch: BatchNumber, after: Int)
   | history(name: Name, after: Int)
 
 pub type Command =
@@ -69,6 +72,11 @@ pub fn parse(line: [u8]) -> Request {
     ["FINDINGS", name, filter, ..] =>
       :query(:findings(parse_name(name), parse_filter(filter), parse_after(words[3..])))
     ["FINDING", name, number] => :query(:finding(parse_name(name), parse_number(number)))
+    ["EPISODES", name] => :query(:episodes(parse_name(name), :open, 0))
+    ["EPISODES", name, filter, ..] =>
+      :query(:episodes(parse_name(name), parse_episode_filter(filter), parse_after(words[3..])))
+    ["EPISODE", name, batch, ..] =>
+      :query(:episode(parse_name(name), parse_number(batch), parse_after(words[3..])))
     ["HISTORY", name, ..] => :query(:history(parse_name(name), parse_after(words[2..])))
     else => fail Rejection.bad_arguments
   }
@@ -77,7 +85,8 @@ pub fn parse(line: [u8]) -> Request {
 fn begins_with_command(line: [u8]) -> Bool {
   word = line.words().first()?.utf8() else return false
   word is "CHART" | "RESULT" | "APPROVE" | "CORRECT" | "RECALIBRATE" | "STATUS" | "CHARTS"
-    | "BATCHES" | "BASELINES" | "FINDINGS" | "FINDING" | "HISTORY" | "ACKNOWLEDGE"
+    | "BATCHES" | "BASELINES" | "FINDINGS" | "FINDING" | "HISTORY" | "ACKNOWLEDGE" | "EPISODES"
+    | "EPISODE"
 }
 
 fn parse_chart(size: Str, low: Str, high: Str) -> Chart {
@@ -113,6 +122,14 @@ fn parse_filter(word: Str) -> Filter {
     "standing" => :standing
     "out-of-spec" => :out_of_spec
     "withdrawn" => :withdrawn
+    else => fail Rejection.bad_arguments
+  }
+}
+
+fn parse_episode_filter(word: Str) -> EpisodeFilter {
+  match word {
+    "open" => :open
+    "all" => :open_or_not
     else => fail Rejection.bad_arguments
   }
 }

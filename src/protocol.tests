@@ -18,6 +18,14 @@ test "an acknowledgement's batches are compared once the rest of its line has pa
   expect parse("ACKNOWLEDGE a 2 1 1 \u{202e}") fails :bad_note
 }
 
+test "a malformed request for episodes is told why" {
+  for line in ["EPISODES", "EPISODES a 5", "EPISODES a all 1 2", "EPISODE a", "EPISODE a 1 2 3"] {
+    expect parse(line) fails :bad_arguments
+  }
+
+  expect parse(each("EPISODE a 0", "EPISODE a 1 x", "EPISODES a all x")) fails :bad_number
+}
+
 test "no line makes the parser panic" (line: List<u8>) {
   _ = parse(line) catch _ { return }
 }
@@ -48,6 +56,8 @@ test "a line is an unknown command only if its first word is one" (rest: List<u8
     "FINDING",
     "HISTORY",
     "ACKNOWLEDGE",
+    "EPISODES",
+    "EPISODE",
   )
   expect rejection_of(concat([word, " ", rest])) != "unknown_command"
   expect rejection_of(concat([word, "? ", rest])) == "unknown_command"

@@ -1,6 +1,7 @@
 // The commands that only read.
 import ./batches { Batch }
 import ./charts { Chart }
+import ./episodes { Episode }
 import ./findings { Finding }
 import ./history { Acknowledgement, Correction, Entry, Recalibration }
 import ./limits { Limits }
@@ -49,6 +50,17 @@ pub fn run(state: State, query: Query) -> Text {
       listing(lines)
     }
     :finding(name, number) => listing(finding_in_full(state, name, number))
+    :episodes(name, filter, after) => {
+      found = episodes.list(state, name, filter, after, page_size)
+      listing(found.map(episode => episode_line(state, name, episode)))
+    }
+    :episode(name, batch, after) => {
+      chart = state.chart(name)
+      episode = episodes.covering(state, name, chart, batch) else fail Rejection.no_episode
+      later = episode.numbers.filter(number => number > after).sorted()
+      rows = state.findings.get_all(later.first_items(page_size).map(number => (name, number)))
+      listing(rows.map(((key, finding)) => finding_line(state, key, finding)))
+    }
     :history(name, after) => {
       _ = state.chart(name)
       rows = state.history.all().under(name).after((name, after)).limit(page_size).to_list()
@@ -149,6 +161,20 @@ fn finding_in_full(state: State, name: Name, number: Int) -> List<Text> {
 fn point_line(state: State, name: Name, batch: BatchNumber, sample: Sample) -> Text {
   baseline = state.baseline_for(name, batch) else panic("a pattern's batches have a baseline")
   "batch={batch} {sample_fields(sample)} baseline={baseline.number} {limit_fields(baseline.limits)}"
+}
+
+fn episode_line(state: State, name: Name, episode: Episode) -> Text {
+  Episode { first, last, lowest, highest, numbers, verdict, triggers } = episode
+  latest = numbers.max() else panic("an episode has a finding")
+  [
+    "batches={first}..{last}",
+    "findings={numbers.size}",
+    "open={marks.open_among(state, name, numbers).sum(span => span.size())}",
+    "latest={latest}",
+    "verdict={verdict.label}",
+    "values={show(lowest)}..{show(highest)}",
+    "triggers={triggers.map((label, count) => "{label}:{count}").sorted().join(",")}",
+  ].join(" ")
 }
 
 // A note runs to the end of its line.

@@ -16,6 +16,7 @@ pub table Rejection | explanation: Str {
   no_chart          | "there's no such chart"
   no_result         | "that result hasn't arrived"
   no_finding        | "the chart has no such finding"
+  no_episode        | "no standing finding covers that batch"
   conflict          | "that result was already sent with another value"
   too_far_ahead     | "a rig may begin at most 1000 above last-result, but an engineer can send this result"
   stale_value       | "that result doesn't have the value that you're correcting"
