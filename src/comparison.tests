@@ -5,7 +5,7 @@ import ./access { Role }
 import ./helpers { send }
 import ./model { Model, decimal, million }
 import ./state { State }
-import ./units { BatchSize }
+import ./units { BatchSize, Name }
 
 // A machine reads `origin` plus a whole number of ticks. Coarse ticks give ties, and ticks of a
 // millionth make the rounding matter.
@@ -116,7 +116,8 @@ fn field(line: Str, index: Int) -> Text { line.words().get(index)?.cut('=').1 el
 fn listing(edit state: State, request: Str) -> List<Text> {
   var lines = List<Text>()
   loop {
-    page = send(edit state, "{request} {lines.last().map(line => field(line, 0)) else "0"}")
+    position = lines.last().map(line => field(line, 0)) else "0"
+    page = send(edit state, "{request} {position.cut('.').0}")  // An episode's is a range.
     if page == "OK 0" { return lines }
     for line in page.lines()[1..] { lines.push(line) }
   }
@@ -132,9 +133,9 @@ fn read_findings(edit state: State, name: Str) -> List<Text> {
   }
 }
 
-// Returns the first line of each finding.
-fn expect_same(model: Model, edit state: State) -> List<Text> {
-  name = model.name
+// Returns the first line of each finding, and gives the model's findings the same numbers.
+fn expect_same(edit model: Model, edit state: State) -> List<Text> {
+  name = copy model.name
   expect listing(edit state, "BASELINES {name}") == model.baselines()
   expect listing(edit state, "HISTORY {name}") == model.history
 
@@ -142,6 +143,7 @@ fn expect_same(model: Model, edit state: State) -> List<Text> {
   findings = read_findings(edit state, name)
   unnumbered = findings.map(finding => copy (finding.cut(' ').1 else ""))
   expect unnumbered.sorted() == model.findings().sorted()
+  model.number_as(unnumbered)
 
   heads = findings.map(finding => "{finding.cut('\n').0}")
   standing = heads.filter(head => field(head, 5) == "standing")
@@ -150,7 +152,57 @@ fn expect_same(model: Model, edit state: State) -> List<Text> {
     == standing.filter(head => field(head, 2) == "out-of-spec")
   expect listing(edit state, "FINDINGS {name} withdrawn")
     == heads.filter(head => field(head, 5) == "withdrawn")
+
+  open = standing.filter(head => head.ends_with(" status=standing"))
+  expect listing(edit state, "FINDINGS {name} open") == open
+  expect send(edit state, "STATUS {name}").ends_with(
+    " open={open.size} open-out-of-spec={open.count(head => field(head, 2) == "out-of-spec")}"
+  )
+  expect_same_episodes(model, edit state, heads)
   heads
+}
+
+fn expect_same_episodes(model: Model, edit state: State, heads: [Text]) {
+  (name, stretches) = (model.name, model.stretches())
+  lines = stretches.map(stretch => copy stretch.line)
+  expect listing(edit state, "EPISODES {name} all") == lines
+  expect listing(edit state, "EPISODES {name} open") == lines.filter(line => field(line, 2) != "0")
+
+  var members = List<Text>()
+  for stretch in stretches {
+    // Any of its batches should do, so this picks another as time passes.
+    batch = stretch.first + model.now.seconds() % (stretch.last - stretch.first + 1)
+    listed = listing(edit state, "EPISODE {name} {batch}")
+    expect listed == stretch.numbers.map(number => copy heads[number - 1])
+    members += listed
+
+    for outside in [stretch.first - 1, stretch.last + 1] {
+      if outside == 0 or stretches.any(other => other.first <= outside <= other.last) { continue }
+      expect send(edit state, "EPISODE {name} {outside}") == "ERR no_episode"
+    }
+  }
+
+  // Whatever the model says, each standing finding is in one episode, and no other finding is.
+  expect members.sorted() == heads.filter(head => field(head, 5) == "standing").sorted()
+}
+
+data Acknowledgement { first: Int, last: Int, latest: Int, by: Name }
+
+// Picks numbers at or near those of an episode, or returns none if there's no episode.
+fn draw_acknowledgement(edit rng: random.Rng, model: Model) -> Acknowledgement? {
+  stretch = try rng.choice(model.stretches())
+  Acknowledgement {
+    first: max(stretch.first + rng.below(4) - 2, 1),
+    last: max(stretch.last + rng.below(4) - 1, 1),
+    latest: max((try stretch.numbers.last()) + rng.below(4) - 2, 1),
+    by: if rng.below(2) == 0 { "ann" } else { "bo" },
+  }
+}
+
+fn acknowledge_in_both(edit model: Model, edit state: State, request: Acknowledgement) {
+  Acknowledgement { first, last, latest, by } = request
+  reply = send(edit state, "ACKNOWLEDGE {model.name} {first} {last} {latest} seen", model.now, by)
+  expect reply == model.acknowledge(first, last, latest, by)
 }
 
 // Runs two charts in one store, where one's name begins the other's. Returns the triggers, the
@@ -165,10 +217,25 @@ fn compare_with_model(seed: Int, sizes: (Int, Int)) -> Set<Text> {
 
   // This has the trigger and the results of each finding that has been read, under its number.
   var numbered = Map<(Text, Text), Text>()
+
+  // Acknowledgements are drawn apart, so that they take no turns from the steps that raise
+  // findings.
+  var reader = random.new(-seed), acknowledgements = List<Acknowledgement>()
   for second in 1..=120 {
     edit machine = machines[rng.below(2)]
     machine.model.now = Moment.from_seconds(second)
     step = machine.draw_step(edit rng) else continue
+    drawn = match reader.below(6) {
+      0 => draw_acknowledgement(edit reader, machine.model)
+      1 => reader.choice(acknowledgements)
+      else => none
+    }
+
+    if drawn is some(acknowledgement) {
+      acknowledge_in_both(edit machine.model, edit state, acknowledgement)
+      acknowledgements.push(acknowledgement)
+    }
+
     role: Role = if step is :record(_, _) { :rig } else { :engineer }
     (request, reply) = take_step(edit machine.model, step, role)
     expect send(edit state, request, machine.model.now, role: role) == reply
@@ -180,10 +247,11 @@ fn compare_with_model(seed: Int, sizes: (Int, Int)) -> Set<Text> {
       expect repeated == reply or repeated.starts_with("OK raised=0 withdrawn=0")
     }
 
-    for head in expect_same(machine.model, edit state) {
+    for head in expect_same(edit machine.model, edit state) {
       subject = "{field(head, 1)} {field(head, 3)}"
       expect numbered.get_or_insert((machine.model.name, field(head, 0)), subject) == subject
       seen.add(field(head, 1))
+      if head.contains(" acknowledged=") { seen.add("acknowledged") }
     }
 
     if reply.starts_with("ERR") {
@@ -194,7 +262,7 @@ fn compare_with_model(seed: Int, sizes: (Int, Int)) -> Set<Text> {
   }
 
   // Neither chart was disturbed by the other's last steps.
-  for machine in machines { _ = expect_same(machine.model, edit state) }
+  for edit machine in machines { _ = expect_same(edit machine.model, edit state) }
   seen
 }
 
@@ -211,6 +279,7 @@ test "the findings are just the model's, over runs that reach every trigger and 
   }
 
   expect seen.keys().filter(it => not it.starts_with("ERR")).sorted() == [
+    "acknowledged",
     "mean-above-limit",
     "mean-below-limit",
     "range-above-limit",
@@ -265,5 +334,49 @@ test "lines that skip numbers get the model's replies, and anyone can resend a c
     }
   }
 
-  for model in models { _ = expect_same(model, edit state) }
+  for edit model in models { _ = expect_same(edit model, edit state) }
+}
+
+// There are few choices, so that findings are often closed, opened again and withdrawn.
+type Few = Int where 1 <= it <= 4
+type Crowded = Int where 1 <= it <= 8
+
+type Move =
+  | set(number: Crowded, value: Few)
+  | recalibrate(number: Crowded)
+  | acknowledge(first: Few, last: Few, latest: Crowded, is_by_ann: Bool)
+  | resend_acknowledgements
+
+test "on a crowded chart, the episodes and the open findings are the model's after every request" (
+  moves: List<Move>,
+) {
+  set_time_limit(120s)
+  var state = State {}, model = Model("m", 2, 0, million), sent = List<Acknowledgement>()
+  expect send(edit state, "CHART m 2 0 1") == "OK"
+  start: List<Move> = [:set(5, 2), :set(1, 2), :set(6, 2), :set(2, 2), :acknowledge(1, 4, 4, true)]
+  for move in start + moves {
+    model.now += 1s
+    match move {
+      :set(number, value) => step_in_both(edit model, edit state, match model.values.get(number) {
+        some(present) => :correct(number, present, value * million)
+        none => :record(number, [value * million])
+      })
+      :recalibrate(number) => step_in_both(edit model, edit state, :recalibrate(number))
+      :acknowledge(first, last, latest, is_by_ann) => {
+        request = Acknowledgement { first, last, latest, by: if is_by_ann { "ann" } else { "bo" } }
+        acknowledge_in_both(edit model, edit state, request)
+        sent.push(request)
+      }
+      :resend_acknowledgements => for request in sent {
+        acknowledge_in_both(edit model, edit state, request)
+      }
+    }
+
+    _ = expect_same(edit model, edit state)
+  }
+}
+
+fn step_in_both(edit model: Model, edit state: State, step: Step) {
+  (request, reply) = take_step(edit model, step, :engineer)
+  expect send(edit state, request, model.now) == reply
 }

@@ -15,8 +15,15 @@ data Band {
 // A trigger in the results from `first` through `last`.
 data Hit { trigger: Text, first: Int, last: Int }
 
-// A hit that has been reported. `withdrawn_by` is a line of the history.
-data Report { hit: Hit, values: List<Int>, raised: Moment, withdrawn_by: Text? = none }
+// A hit that has been reported. `withdrawn_by` is a line of the history, and `acknowledged_by` is
+// the number of one.
+data Report {
+  hit: Hit,
+  values: List<Int>,
+  raised: Moment,
+  withdrawn_by: Text? = none,
+  acknowledged_by: Int? = none,
+}
 
 // The chart's specification is from `low` to `high`.
 pub type Model {
@@ -206,8 +213,30 @@ pub fn Model.approve(edit self, first: Int, last: Int) -> Text {
   "{@settle()} {band.line()}"
 }
 
-fn Model.log(edit self, event: Str) {
-  @history.push("entry={@history.size + 1} at={@now} by=ann event={event}")
+pub fn Model.acknowledge(edit self, first: Int, last: Int, latest: Int, by: Str) -> Text {
+  if first > last { return "ERR bad_arguments" }
+  if latest > @reports.size { return "ERR no_finding" }
+  request = "acknowledged batches={first}..{last} latest={latest} "
+  if @history.any(entry => entry.contains(" by={by} event={request}")) {
+    return "OK acknowledged=0"
+  }
+
+  var count = 0
+  for i in 0..latest {
+    Report { hit, withdrawn_by, acknowledged_by, .. } = copy @reports[i]
+    is_within = (first - 1) * @size < hit.first and hit.last <= last * @size
+    if is_within and withdrawn_by is none and acknowledged_by is none {
+      @reports[i].acknowledged_by = @history.size + 1
+      count += 1
+    }
+  }
+
+  if count > 0 { @log("{request}findings={count} note=seen", by) }
+  "OK acknowledged={count}"
+}
+
+fn Model.log(edit self, event: Str, by: Str = "ann") {
+  @history.push("entry={@history.size + 1} at={@now} by={by} event={event}")
 }
 
 // A report stands, with the present values, for as long as its hit is found.
@@ -218,8 +247,10 @@ fn Model.settle(edit self) -> Text {
     if withdrawn_by is not none { continue }
     if fresh.find(hit) is some(at) {
       _ = fresh.remove(at)
+      if @reports[i].values != @values_in(hit) { @reports[i].acknowledged_by = none }
       @reports[i].values = @values_in(hit)
     } else {
+      @reports[i].acknowledged_by = none
       @reports[i].withdrawn_by = @history.last()
       withdrawn += 1
     }
@@ -253,12 +284,20 @@ pub fn Model.baselines(self) -> List<Text> { @bands.map(band => band.line()) }
 // Returns each finding in full, whether it stands or not, but without its number.
 pub fn Model.findings(self) -> List<Text> { @reports.map(report => @describe(report)) }
 
+// The findings that one request raises may be numbered in any order, so the model takes the order
+// that the program chose.
+pub fn Model.number_as(edit self, findings: [Text]) {
+  own = @findings()
+  @reports = findings.map(finding => @reports[own.find(finding) else panic("the findings differ")])
+}
+
 fn Model.describe(self, report: Report) -> Text {
-  Report { hit, values, raised, withdrawn_by } = report
+  Report { hit, values, raised, withdrawn_by, acknowledged_by } = report
   verdict = if values.any(value => @is_outside(value)) { "out-of-spec" } else { "unusual" }
   status = if withdrawn_by is none { "standing" } else { "withdrawn" }
   var text = "trigger={hit.trigger} verdict={verdict} results={hit.first}..{hit.last}"
   text.add(" raised={raised} status={status}")
+  if acknowledged_by is some(number) { text.add(" acknowledged={number}") }
   for offset, value in values {
     if hit.trigger != "result-out-of-spec" and offset % @size == 0 {
       batch = (hit.first + offset - 1) / @size + 1
@@ -273,5 +312,44 @@ fn Model.describe(self, report: Report) -> Text {
   }
 
   if withdrawn_by is some(entry) { text.add("\n{entry}") }
+  if acknowledged_by is some(number) { text.add("\n{@history[number - 1]}") }
   text
+}
+
+pub data Stretch { first: Int, last: Int, numbers: List<Int>, line: Text }
+
+// Returns the episodes.
+pub fn Model.stretches(self) -> List<Stretch> {
+  var covering = Map<Int, Set<Int>>()
+  for i, report in @reports {
+    if report.withdrawn_by is not none { continue }
+    for batch in report.hit.first.ceil_div(@size)..=report.hit.last.ceil_div(@size) {
+      covering.get_or_insert(batch, Set()).add(i + 1)
+    }
+  }
+
+  cuts = @recalibrations.map(number => number.ceil_div(@size))
+  var stretches = List<Stretch>(), numbers = Set<Int>(), first = 0
+  for batch in covering.keys().sorted() {
+    if numbers.is_empty() { first = batch }
+    numbers.add_all(covering.get(batch) else panic("it's one of the keys"))
+    if covering.has(batch + 1) and not cuts.has(batch + 1) { continue }
+    stretches.push(@stretch(first, batch, numbers.keys().sorted()))
+    numbers = Set()
+  }
+
+  stretches
+}
+
+fn Model.stretch(self, first: Int, last: Int, numbers: [Int]) -> Stretch {
+  reports = numbers.map(number => copy @reports[number - 1])
+  values = reports.flat_map(report => report.values).sorted()
+  triggers = Set.of(reports.map(report => copy report.hit.trigger)).keys().sorted()
+  counts = triggers.map(trigger => "{trigger}:{reports.count(it => it.hit.trigger == trigger)}")
+  verdict = if values.any(value => @is_outside(value)) { "out-of-spec" } else { "unusual" }
+  var line = "batches={first}..{last} findings={numbers.size}"
+  line.add(" open={reports.count(report => report.acknowledged_by is none)}")
+  line.add(" latest={numbers[numbers.size - 1]} verdict={verdict}")
+  line.add(" values={decimal(values[0])}..{decimal(values[values.size - 1])}")
+  Stretch { first, last, numbers, line: "{line} triggers={counts.join(",")}" }
 }
