@@ -9,7 +9,9 @@ from concurrent.futures import ThreadPoolExecutor
 
 PORT = int(os.environ["PORT"])
 ENGINEER, RIG = "the-secret-token-of-ann", "the-secret-token-of-rig"
-LISTINGS = ("CHARTS", "BATCHES", "BASELINES", "FINDINGS", "FINDING", "HISTORY")
+LISTINGS = (
+    "CHARTS", "BATCHES", "BASELINES", "FINDINGS", "FINDING", "EPISODES", "EPISODE", "HISTORY"
+)
 
 
 def start_server():
@@ -23,8 +25,8 @@ def start_server():
 
 
 class Client:
-    def __init__(self, token):
-        self.stream = socket.create_connection(("127.0.0.1", PORT), timeout=60).makefile("rw")
+    def __init__(self, token, timeout=60):
+        self.stream = socket.create_connection(("127.0.0.1", PORT), timeout).makefile("rw")
         self.ask(f"AUTH {token}")
 
     # Returns a listing's lines, or else the reply, which has to be OK.
@@ -106,6 +108,28 @@ def send_from_many_rigs(ann):
     assert " complete-batches=1000 incomplete-batches=0 " in ann.ask("STATUS busy")
 
 
+# Each reply has to come within 10 seconds.
+def acknowledge_a_long_episode():
+    ann, rig = Client(ENGINEER, timeout=10), Client(RIG, timeout=10)
+    ann.ask("CHART big 2 0 1")
+    for first in range(1, 50_001, 1_000):
+        rig.ask(f"RESULT big {first}" + " 2" * 1_000)
+
+    assert ann.timed("EPISODES big") == [
+        "batches=1..25000 findings=50000 open=50000 latest=50000 verdict=out-of-spec"
+        " values=2..2 triggers=result-out-of-spec:50000\n"
+    ]
+    rig.timed("RESULT big 50001 3")
+    assert ann.timed("ACKNOWLEDGE big 1 30000 50000 wrong unit") == "OK acknowledged=50000"
+    [episode] = ann.timed("EPISODES big")
+    assert episode.startswith("batches=1..25001 findings=50001 open=1 latest=50001 "), episode
+
+    assert len(ann.timed("EPISODE big 12500 49950")) == 51
+    ann.timed("CORRECT big 25000 2 3 typo")
+    assert len(ann.timed("FINDINGS big open")) == 2
+    assert rig.timed("STATUS big").endswith(" open=2 open-out-of-spec=2")
+
+
 server = start_server()
 try:
     ann = Client(ENGINEER)
@@ -113,6 +137,7 @@ try:
     approve_the_most_findings(ann)
     send_the_longest_line(ann)
     send_from_many_rigs(ann)
+    acknowledge_a_long_episode()
     confirmed = ann.timed("CHARTS")
 
     server.kill()
