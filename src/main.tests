@@ -558,3 +558,66 @@ fn page_through_episodes() {
   expect send("after", "ACKNOWLEDGE p 1 240 150 wrong unit") == "OK acknowledged=120"
   expect listed("after", "EPISODES p") == odd[120..]
 }
+
+test "engineers who acknowledge at once, and resend, close each finding once and miss a new one" {
+  with_server(() => {
+    set_up_chart()
+    sign_in("bo", "bo")
+    sign_in("ann-again", "ann")
+    expect send("rig", "RESULT m 41 4 5 4 5") == "OK raised=2 withdrawn=0"
+    (replies, _) = simulate(
+      only: [],
+      () => tasks.all(
+        () => tasks.map(
+          ["ann", "bo", "ann-again"],
+          name => send(name, "ACKNOWLEDGE m 1 99 2 seen"),
+        ),
+        () => send("rig", "RESULT m 45 4 5"),
+      ),
+    )
+    expect replies.sorted() == ["OK acknowledged=0", "OK acknowledged=0", "OK acknowledged=2"]
+    expect listed("ann", "HISTORY m") == up_to(3)
+    expect send("ann", "EPISODES m").starts_with("OK 1\nbatches=21..23 findings=3 open=1 ")
+  })
+}
+
+test "a correction that races an acknowledgement leaves the finding open just if it's saved second" {
+  with_server(() => {
+    set_up_chart()
+    sign_in("bo", "bo")
+    expect send("rig", "RESULT m 41 11") == "OK raised=1 withdrawn=0"
+    replies = simulate(
+      only: [],
+      () => tasks.all(
+        () => send("ann", "ACKNOWLEDGE m 21 21 1 seen"),
+        () => send("bo", "CORRECT m 41 11 12 typo"),
+      ),
+    )
+    expect replies is ("OK acknowledged=1", "OK raised=0 withdrawn=0")
+    open = if send("ann", "HISTORY m 3").contains(" event=corrected ") { 1 } else { 0 }
+    expect send("ann", "STATUS m").ends_with(" open={open} open-out-of-spec={open}")
+  })
+}
+
+test "whatever fails, an acknowledgement is saved whole or not at all, and a confirmed one is kept" {
+  with_server(() => {
+    set_up_chart()
+    for number in [41, 99, 43] {
+      expect send("rig", "RESULT m {number} 11") == "OK raised=1 withdrawn=0"
+    }
+
+    request = "ACKNOWLEDGE m 21 22 3 seen"
+    reply = simulate(() => send("ann", request))
+    let_writes_finish()
+
+    sign_in("after", "ann")
+    was_saved = send("after", "HISTORY m 2") != "OK 0"
+    expect was_saved or not reply.starts_with("OK")
+    open: List<Text> = if was_saved { ["2"] } else { up_to(3) }
+    expect listed("after", "FINDINGS m open") == open
+    expect send("after", "STATUS m").ends_with(" open={open.size} open-out-of-spec={open.size}")
+
+    expect send("after", request) == "OK acknowledged={if was_saved { 0 } else { 2 }}"
+    expect listed("after", "HISTORY m") == up_to(3)
+  })
+}

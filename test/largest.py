@@ -130,6 +130,24 @@ def acknowledge_a_long_episode():
     assert rig.timed("STATUS big").endswith(" open=2 open-out-of-spec=2")
 
 
+# These findings hold nearly 10 million values, which is more than one change could rewrite.
+def acknowledge_weeks_of_drift(ann):
+    ann.ask("CHART weeks 10 -1e9 1e9")
+    ann.ask("RESULT weeks 1" + " -1 1" * 100)
+    ann.ask("APPROVE weeks 1 20")
+    for first in range(201, 600_201, 200):
+        values = (f"{900_000_000 + n}.123456" for n in range(first, first + 200))
+        ann.ask(f"RESULT weeks {first} {' '.join(values)}")
+
+    # The first trend starts at the period's last batch.
+    means, ranges, runs, trends = 60_000, 60_000, 60_000 - 8, 60_000 - 4
+    raised = means + ranges + runs + trends
+    [episode] = ann.timed("EPISODES weeks")
+    assert episode.startswith(f"batches=20..60020 findings={raised} open={raised} "), episode
+    assert ann.timed(f"ACKNOWLEDGE weeks 20 60020 {raised} worn") == f"OK acknowledged={raised}"
+    assert ann.timed("EPISODES weeks") == []
+
+
 server = start_server()
 try:
     ann = Client(ENGINEER)
@@ -138,6 +156,7 @@ try:
     send_the_longest_line(ann)
     send_from_many_rigs(ann)
     acknowledge_a_long_episode()
+    acknowledge_weeks_of_drift(ann)
     confirmed = ann.timed("CHARTS")
 
     server.kill()
