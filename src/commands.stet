@@ -31,6 +31,13 @@ pub fn run(edit state: State, command: Command, role: Role, stamp: Stamp) -> Tex
     or state.recalibrations.contents() == (old state).recalibrations.contents()
   claim command is :correct(_, _) or only_adds_readings(old state, state)
 
+  // **Acknowledging hides nothing.** Every result and finding stays as it was, and so every
+  // verdict.
+  claim if command is :acknowledge(_, _) {
+    state.batches.contents() == (old state).batches.contents()
+      and state.findings.contents() == (old state).findings.contents()
+  }
+
   // **A rig can't leap ahead.** Its line is refused, and saves and raises nothing, unless it begins
   // at most 1,000 above 0 or a result that the chart already had.
   claim if role is :rig and command is :record(name, first, _) {
@@ -175,6 +182,15 @@ fn recalibrate(edit state: State, name: Name, recalibration: Recalibration, stam
 
 // Returns how many findings it acknowledged.
 fn acknowledge(edit state: State, name: Name, request: Acknowledgement, stamp: Stamp) -> Int {
+  // **One entry records it,** with its sender, its request and its count, or else nothing is saved.
+  claim if succeeds and result > 0 {
+    key = (name, (old state).history.count_in(:under(name)) + 1)
+    state.history.row(key) == Entry { stamp, event: :acknowledged(request, result) }
+      and state.history.differs_only_at((old state).history, key)
+  } else {
+    identical(state, old state)
+  }
+
   chart = state.chart(name)
   if not state.findings.has((name, request.latest)) { fail Rejection.no_finding }
 

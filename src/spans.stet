@@ -5,10 +5,18 @@ pub data Span { first: Int, last: Int } where first <= last
 
 pub fn Span.size(self) -> Size { @last - @first + 1 }
 
+spec fn Span.has(self, number: Int) -> Bool { @first <= number <= @last }
+
 // Groups the numbers into spans, which are as few as can be if the numbers are in order.
 pub fn group(numbers: [Int]) -> List<Span> {
+  claim every number: Int { result.any(span => span.has(number)) == numbers.has(number) }
+
   var spans = List<Span>()
-  for number in numbers {
+  for done, number in numbers {
+    invariant every other: Int {
+      spans.any(span => span.has(other)) == numbers[..done].has(other)
+    }
+
     if spans.last() is some(latest) and latest.last + 1 == number {
       spans[spans.size - 1] = Span { first: latest.first, last: number }
     } else {
@@ -19,11 +27,24 @@ pub fn group(numbers: [Int]) -> List<Span> {
   spans
 }
 
-// Returns what's left of the span, in order. The holes have to be in order and apart, and each has
-// to overlap the span.
+// Returns what's left of the span, in order.
 pub fn Span.without(self, holes: [Span]) -> List<Span> {
+  require holes.all(hole => hole.first <= @last and @first <= hole.last)
+  require every i in 1..holes.size { holes[i - 1].last < holes[i].first }
+  claim every number: Int {
+    result.any(span => span.has(number))
+      == (@has(number) and not holes.any(hole => hole.has(number)))
+  }
+
   var left = List<Span>(), next = @first
-  for hole in holes {
+  for done, hole in holes {
+    invariant next == if done == 0 { @first } else { holes[done - 1].last + 1 }
+    invariant every i in 0..done { holes[i].last < next }
+    invariant every number: Int {
+      left.any(span => span.has(number))
+        == (@has(number) and number < next and not holes[..done].any(it => it.has(number)))
+    }
+
     if next < hole.first { left.push(Span { first: next, last: hole.first - 1 }) }
     next = hole.last + 1
   }
