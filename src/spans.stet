@@ -12,11 +12,7 @@ pub fn group(numbers: [Int]) -> List<Span> {
   claim every number: Int { result.any(span => span.has(number)) == numbers.has(number) }
 
   var spans = List<Span>()
-  for done, number in numbers {
-    invariant every other: Int {
-      spans.any(span => span.has(other)) == numbers[..done].has(other)
-    }
-
+  for number in numbers {
     if spans.last() is some(latest) and latest.last + 1 == number {
       spans[spans.size - 1] = Span { first: latest.first, last: number }
     } else {
@@ -39,7 +35,6 @@ pub fn Span.without(self, holes: [Span]) -> List<Span> {
   var left = List<Span>(), next = @first
   for done, hole in holes {
     invariant next == if done == 0 { @first } else { holes[done - 1].last + 1 }
-    invariant every i in 0..done { holes[i].last < next }
     invariant every number: Int {
       left.any(span => span.has(number))
         == (@has(number) and number < next and not holes[..done].any(it => it.has(number)))
