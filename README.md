@@ -1,5 +1,5 @@
 # Machine drift control charts
-A TCP server that collects numbered measurements from test rigs, groups them into small batches, and keeps a mean and range (X-bar and R) control chart of each series. It sets limits from a baseline period that an engineer approves, and reports sudden shifts and slow drift. Each finding comes with its points, and says whether the machine is just unusual or outside its specification.
+A TCP server that collects numbered measurements from test rigs, groups them into small batches, and keeps a mean and range (X-bar and R) control chart of each series. It sets limits from a baseline period that an engineer approves, and reports sudden shifts and slow drift. Each finding comes with its points, and says whether the machine is just unusual or outside its specification. Findings are grouped into episodes, one for each problem, and an engineer acknowledges those that have been dealt with.
 
 ## Running it
     stet build
@@ -42,14 +42,17 @@ A request is one line of UTF-8, up to 4,096 bytes long. The reply is `OK …` or
 | `APPROVE chart first last` | Freezes limits from a period of 20 to 1,000 complete batches. |
 | `RECALIBRATE chart number note…` | Records that the machine was recalibrated just before that result. |
 | `CORRECT chart number old new note…` | Changes a result's value, on the record. `old` has to be its present value. |
-| `STATUS chart` | Shows the chart's settings, its highest result number and its counts. |
+| `ACKNOWLEDGE chart first last latest note…` | Acknowledges each open finding that lies wholly within batches `first` to `last`, and whose number is at most `latest`. |
+| `STATUS chart` | Shows the chart's settings, its highest result number and its counts. `standing` and `out-of-spec` include acknowledged findings, and `open` and `open-out-of-spec` don't. |
 
 The rest reply with `OK n` and then n lines. Apart from FINDING, they give 100 at most, so pass the last number or name as `after` to get more.
 
 | Request | What it lists |
 |-|-|
-| `FINDINGS chart [filter [after]]` | Findings that are `standing` (the default), standing and `out-of-spec`, or `withdrawn`. |
-| `FINDING chart number` | One finding's batches, limits and results, and what withdrew it. |
+| `FINDINGS chart [filter [after]]` | Findings that are `standing` (the default), standing and `out-of-spec`, standing and `open`, or `withdrawn`. |
+| `FINDING chart number` | One finding's batches, limits and results, and what withdrew or acknowledged it. |
+| `EPISODES chart [filter [after]]` | Episodes that have an `open` finding (the default), or `all` of them, that begin above batch `after`. |
+| `EPISODE chart batch [after]` | The standing findings of the episode that covers that batch, or else `ERR no_episode`. |
 | `BATCHES chart [after]` | Each batch's values, mean and range. A result that hasn't arrived is `?`. |
 | `BASELINES chart [after]` | The limits that have been approved. |
 | `HISTORY chart [after]` | Who created, approved, corrected and recalibrated, and when. |
@@ -65,6 +68,25 @@ A value is an exact decimal of up to six places, between -1e9 and 1e9. A chart's
 | `trend-up`, `trend-down` | Six batch means in a row that keep rising, or keep falling |
 | `result-out-of-spec` | One result outside the specification, even with no baseline |
 
+### Episodes and acknowledging
+A finding covers the batches that hold its results, complete or not. An episode is a longest stretch of consecutive batches that standing findings cover, whatever their triggers. A recalibration cuts it just before the batch that holds the recalibration's result. So results, corrections and recalibrations may join, split or remove episodes, but acknowledging never does.
+
+    > EPISODES m
+    OK 1
+    batches=21..30 findings=12 open=12 latest=12 verdict=unusual values=3..5 triggers=mean-above-limit:10,run-above-center:2
+    > ACKNOWLEDGE m 21 30 12 clamp tightened
+    OK acknowledged=12
+    > EPISODES m
+    OK 0
+
+`open` counts an episode's open findings, and the other fields describe all its standing ones. `latest` is their highest number, `values` has their lowest and highest measurement, and the verdict is `out-of-spec` if any of theirs is.
+
+A standing finding is open until it's acknowledged, and a new one is always open. An acknowledged one still stands and keeps its verdict, and its line ends with `acknowledged=` and its entry in HISTORY. A correction that changes one of its values opens it again, or withdraws it if that breaks its pattern.
+
+Any range of batches will do, but `latest` has to be a finding that the chart has raised. The reply is `OK acknowledged=0`, and nothing is saved, if no such finding is open, or if HISTORY already has the request with the same engineer, numbers and note. So to close a finding that has opened again, give a new note.
+
+EPISODES and EPISODE read the whole of each episode that they show, and the filter `open` also reads the chart's other open findings. That takes about 3 to 6 seconds for a million findings, and holds up nobody else. Other writes wait for an ACKNOWLEDGE, which takes about a second at most for a million. It can be up to 40 times slower if their numbers alternate with those of findings that it leaves alone, as when two rigs fill distant parts of one chart.
+
 ### Result numbers that skip ahead
 A rig's RESULT gets `ERR too_far_ahead` if its first number is more than 1,000 above the chart's highest result number. That's `last-result` in STATUS, which is 0 on an empty chart. The rest of the line may run on past the limit. An engineer has no such limit. So when a rig really skips, or joins a new chart with a high counter, an engineer sends its next result, and the rig can carry on from there.
 
@@ -75,6 +97,7 @@ NOTES.md has the finer rules.
 ## Before you trust a chart
 - **A rig can write to the wrong chart.** Any rig may write to any chart, since rigs move between machines, and a result doesn't record who sent it. A rig with the wrong chart's name has its results charted as that machine's. It also takes those result numbers, so the machine's own rig gets `ERR conflict` when it sends other values for them.
 - **Missing results can hide a shift.** A batch that lacks a result isn't held against the limits, and it interrupts runs and trends. So if a rig loses a result in every eighth batch, a shift that stays inside the limits never raises a run. To find them, read `incomplete-batches` in STATUS, and look for `?` in BATCHES. Neither shows a batch that has no results at all, so also look for gaps in the batch numbers that BATCHES lists, and compare `last-result` with the rig's own counter.
+- **A correction that lands between your reading and your acknowledging goes unnoticed.** `latest` keeps out findings that were raised since you read, but one whose values were corrected keeps its number. It's acknowledged with its new values, even if it's now out of spec. To be sure, look in HISTORY for corrections just before your entry.
 - **A first baseline has to begin within the latest 2,500 batches,** or APPROVE gets `ERR old_period`. That counts the batches that have any result, up to the highest complete one. You can approve an older period as a second baseline, but then it never judges the batches that are already complete, so drift among those can be missed.
 
 ## What's proved, and what isn't
@@ -85,7 +108,7 @@ The proofs are about calls that return. They assume that Stet's store works as i
 - A result's value changes only along with a new entry in the history, which names that result and its old and new values.
 - A correction or a recalibration that's entered in the history was carried out.
 
-**Proved of every command:** only APPROVE adds limits, only RECALIBRATE adds a recalibration, and only CORRECT changes a value. So new results never bring new limits.
+**Proved of every command:** only APPROVE adds limits, only RECALIBRATE adds a recalibration, and only CORRECT changes a value. So new results never bring new limits. ACKNOWLEDGE changes no result, limit or verdict, and raises or withdraws no finding.
 
 **Proved of one step,** with where each proof stops:
 - **Who may do what.** A rig can only send results and ask for a status, and a command is run with its sender's role and stamped with their name. Finding the name and the role from a token is only tested.
@@ -95,21 +118,26 @@ The proofs are about calls that return. They assume that Stet's store works as i
 - **Limits.** The center is the mean of the period's means, the mean limits are A2 times its mean range on each side, and the range limits are D3 and D4 times that range, with each step rounded in the same way. No values make this overflow, and a period is refused as flat exactly when its mean limits would have no width. The table of factors, and fetching the period's batches, are only tested.
 - **Patterns.** When a batch is reviewed, a pattern that ends there is found exactly when it's in the stored batches and, for a run or a trend, no stored recalibration falls inside it. It lists exactly the present values of its batches. The results that are found outside the specification are exactly those that are. Looking up which baseline judges a batch is only tested. Which batches are reviewed, and saving what was found, are checked on every write.
 - **Verdicts.** A finding's verdict is "out-of-spec" exactly when one of its values is outside the specification that it holds.
+- **Recording an acknowledgement.** One whose count is above 0 adds just one entry to the history, with its sender, its request and that count. Any other saves nothing. That it takes in only findings that it names is checked on every write, and that it misses none is only tested.
 
 **Checked on every write,** but not proved. A write that breaks one isn't saved, and gets `ERR unavailable`.
 - At every batch that the write could affect, the standing findings are just those in the data, once each and with the present values of their results. This check reads the batches afresh, but shares the pattern rules, and the lookups of baselines, recalibrations and standing findings, with the code that it checks.
 - No standing run or trend spans a recalibration, whichever was saved second.
 - A finding is withdrawn only once its pattern is gone, and names a new correction or recalibration among its own results. It keeps the values that it last stood with, and a withdrawal is final.
 - A new finding holds its chart's specification. No finding is removed, and its trigger, results, batch, specification and time never change.
+- A finding stops being open only by being withdrawn, or by a new acknowledgement in the history that names it and isn't a resend. The entry's count is right. This check shares the lookups of a range's findings, their marks and earlier requests with the code that it checks.
+- A finding that's withdrawn, or whose values change, is no longer acknowledged.
 - A judged batch never gets other limits, and a batch has its chart's size.
 
 **Only tested:**
 - That valid requests are accepted, and the text of replies. A model that works out every finding from scratch is compared with two charts at once, over every batch size, decimal values, periods of 20 to 31 batches, skipped numbers, resends and refusals. That covers the limits, the history, and each finding in full, standing or withdrawn.
+- That every standing finding is in exactly one episode, and no withdrawn one is in any. The same model gives the episodes' lines, the open findings and their counts.
 - That confirmed writes survive races, crashes and a full disk, and that the largest requests go through.
 - That a client without a token gets the same refusal however close its guess is.
 
 ## The source
 - **main**, **talk**, **access** and **protocol** start the server, and read, authorize and parse each request.
 - **commands** and **queries** carry requests out, and **review** brings the findings up to date after each write.
+- **episodes** groups the findings as they're read. **marks** keeps track of which are acknowledged, as **spans** of their numbers.
 - **statistics**, **limits** and **patterns** are the control chart's rules, on plain values.
 - **state** has the stored tables, and the rules that every write has to keep. **audit** has the checks that compare one table with another. The other modules declare what's in the tables.
