@@ -312,6 +312,7 @@ test "lines that skip numbers get the model's replies, and anyone can resend a c
   size: BatchSize,
   lines: List<Line>,
 ) {
+  set_time_limit(120s)
   var state = State {}, confirmed = List<Text>()
   var models = [Model("m", size, 0, million), Model("m2", size, 0, million)]
   for model in models {

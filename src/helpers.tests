@@ -17,12 +17,7 @@ pub fn send(
   by: Name = "ann",
   role: Role = :engineer,
 ) -> Text {
-  var draft = copy state, tx = saved_state.fake_tx("", now)
-  reply = respond(edit draft, line, role, Stamp { by, at: now }) catch e { return "ERR {e.name}" }
-  saved_state.run_rules(state, draft, edit tx)
-  expect tx.broken_rule is none
-  state = draft
-  reply
+  respond(edit state, line, role, Stamp { by, at: now }) catch e { "ERR {e.name}" }
 }
 
 pub fn state_after(lines: [Str]) -> State {
@@ -59,6 +54,13 @@ pub fn standing(state: State) -> List<Text> {
 fn respond(edit state: State, line: Str, role: Role, stamp: Stamp) -> Text {
   match protocol.parse(line) {
     :query(query) => queries.run(state, query)
-    :command(command) => commands.run(edit state, command, role, stamp)
+    :command(command) => {
+      var draft = copy state, tx = saved_state.fake_tx("", stamp.at)
+      reply = commands.run(edit draft, command, role, stamp)
+      saved_state.run_rules(state, draft, edit tx)
+      expect tx.broken_rule is none
+      state = draft
+      reply
+    }
   }
 }
