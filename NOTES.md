@@ -1,5 +1,8 @@
 # Notes
 
+## Open question
+- A baseline that's approved again without a spoiled batch "takes the place of the spoiled one". Should it also judge again the batches that the spoiled one has judged? That would break rule 1, so today it doesn't. Like any later baseline, it starts after the highest complete batch, and drift that the spoiled limits missed before then stays unreported.
+
 ## Rules that must always hold
 1. Approved limits never move. No later result, correction or baseline changes the limits that a batch was judged by.
 2. A run or a trend never spans a recorded recalibration, even one that's recorded late.
@@ -14,6 +17,8 @@
 11. Acknowledging changes no result, limit or verdict, and never affects which findings are raised or withdrawn, or where an episode begins and ends.
 12. An acknowledgement is saved whole or not at all, however many findings it takes in, with one entry in the history. One that's in the history never takes effect again.
 13. RESULT and STATUS don't slow down as an episode grows.
+14. A baseline's limits are worked out from exactly those batches of its period that weren't left out.
+15. Leaving a batch out of a baseline doesn't hide it. It's charted and judged like any other.
 
 ## Other rules
 - With a batch size of 5, results 1 to 5 are batch 1. A batch is charted once all of its results have arrived, and until then it interrupts a run or a trend. A missing result may yet arrive, so there's no way to mark it as lost.
@@ -23,7 +28,8 @@
 - A chart's first baseline judges every batch from the start of its own period on, including those that have already arrived. Earlier batches are only held against the specification.
 - A later baseline judges only batches after the highest complete one, so it can't clear a finding.
 - A period isn't refused for having findings or a recalibration in it, since that's the engineer's call. One that varies too little to give limits is.
-- A correction inside a baseline period leaves the limits alone. Approving that period again then makes a new baseline.
+- A correction inside a baseline period leaves the limits alone. Approving that period again then makes a new baseline, if it now gives other limits. A left-out batch never affects that, even once it's corrected or complete.
+- Each APPROVE names all the batches that it leaves out, and takes over none from an earlier baseline.
 - A recalibration is for one chart, since each has its own result numbers. If a machine has several charts, record it on each.
 - A batch with a recalibration inside it is still held against the limits, so that recording one can't hide a jump, but it's part of no run or trend. Batches aren't renumbered.
 - A recalibration doesn't change the limits, and can't be taken back. A second one at the same result changes nothing, not even the note.
@@ -33,7 +39,7 @@
 - A rig that resends a result's original value gets OK, and doesn't undo a correction. One that sends another value gets `ERR conflict`, since only an engineer may correct a result.
 - A CORRECT whose result has the new value already gets OK only if the history has a correction of that result with both values, or if the two values are equal.
 - A CORRECT takes effect once. If it has been undone, the same engineer needs a different note to make it again, and otherwise gets `ERR superseded`.
-- An APPROVE changes nothing if the chart's latest baseline has the same period and limits. It doesn't name the baseline that it replaces, so a resend makes a new one if another period was approved in between, or if a correction means that this period now gives other limits.
+- An APPROVE changes nothing if the chart's latest baseline has the same period, left-out batches and limits. It doesn't name the baseline that it replaces, so a resend makes a new one if another baseline was approved in between, even of the same period, or if a correction means that this period now gives other limits.
 - An ACKNOWLEDGE that finds nothing open isn't recorded, so the same line can take effect later, once a correction has opened a finding again.
 - A finding that a correction has opened stays open if the correction is undone.
 - EPISODES leaves out an episode that begins at or below `after`, even if it runs on past it.
