@@ -12,6 +12,7 @@ import ./queries
 import ./rejection { Rejection }
 import ./review { Tally, update_findings }
 import ./state { Baseline, BatchKey, State }
+import ./statistics { Sample }
 import ./units { BatchNumber, Name, ResultNumber, Value, max_number }
 
 // A first baseline reviews all the batches since its start in one change, which other writers wait
@@ -26,7 +27,8 @@ const max_rig_leap = 1_000
 pub fn run(edit state: State, command: Command, role: Role, stamp: Stamp) -> Text {
   // **Drift can't hide itself.** Only an approval brings new limits, only a recalibration that's
   // sent as one can cut a run short, and only a correction changes a value.
-  claim command is :approve(_, _) or state.baselines.contents() == (old state).baselines.contents()
+  claim command is :approve(_, _, _)
+    or state.baselines.contents() == (old state).baselines.contents()
   claim command is :recalibrate(_, _)
     or state.recalibrations.contents() == (old state).recalibrations.contents()
   claim command is :correct(_, _) or only_adds_readings(old state, state)
@@ -50,8 +52,8 @@ pub fn run(edit state: State, command: Command, role: Role, stamp: Stamp) -> Tex
       "OK"
     }
     :record(name, first, values) => reply(record(edit state, name, first, values, role, stamp.at))
-    :approve(name, period) => {
-      (baseline, tally) = approve(edit state, name, period, stamp)
+    :approve(name, period, left_out) => {
+      (baseline, tally) = approve(edit state, name, period, left_out, stamp)
       "{reply(tally)} {queries.baseline_line(baseline)}"
     }
     :correct(name, correction) => reply(correct(edit state, name, correction, stamp))
@@ -209,16 +211,26 @@ fn acknowledge(edit state: State, name: Name, request: Acknowledgement, stamp: S
 
 // A chart's first baseline judges its own period too, which shows whether that was stable. A later
 // one leaves every judged batch with the limits that it has.
-fn approve(edit state: State, name: Name, period: Period, stamp: Stamp) -> (Baseline, Tally) {
-  limits = limits_of(state, name, period)
+fn approve(
+  edit state: State,
+  name: Name,
+  period: Period,
+  left_out: List<BatchNumber>,
+  stamp: Stamp,
+) -> (Baseline, Tally) {
+  limits =
+    Limits.from_baseline(state.chart(name).batch_size, kept_samples(state, name, period, left_out))
   baseline = match state.latest_baseline(name) {
-    none => Baseline { number: 1, period, starts: period.first, limits }
-    some(latest) if latest.period == period and latest.limits == limits => return (latest, Tally {})
+    none => Baseline { number: 1, period, starts: period.first, limits, left_out }
+    some(latest)
+      if latest.period == period and latest.left_out == left_out and latest.limits == limits =>
+        return (latest, Tally {})
     some(latest) => Baseline {
       number: latest.number + 1,
       period,
       starts: state.last_complete_batch(name) + 1,
       limits,
+      left_out,
     }
   }
 
@@ -244,15 +256,22 @@ fn review_complete_batches(
   update_findings(edit state, name, first, last, now)
 }
 
-fn limits_of(state: State, name: Name, period: Period) -> Limits {
-  chart = state.chart(name)
+// Returns the values of each of the period's batches that isn't left out.
+fn kept_samples(state: State, name: Name, period: Period, left_out: [BatchNumber]) -> List<Sample> {
   length = period.last - period.first + 1
-  if not (min_baseline_batches <= length <= max_baseline_batches) { fail Rejection.bad_period }
+  is_valid = length <= max_baseline_batches
+    and length - left_out.size >= min_baseline_batches
+    and left_out.all(number => period.first <= number <= period.last)
+  if not is_valid { fail Rejection.bad_period }
 
-  batches = state.batches.all().from((name, period.first)).through((name, period.last)).values()
-  samples = batches.filter_map(batch => batch.sample())
-  if samples.size != length { fail Rejection.incomplete_period }
-  Limits.from_baseline(chart.batch_size, samples)
+  var samples = List<Sample>()
+  for number in period.first..period.last + 1 {
+    if left_out.has(number) { continue }
+    sample = state.batches.get((name, number))?.sample() else fail Rejection.incomplete_period
+    samples.push(sample)
+  }
+
+  samples
 }
 
 // ## What's in the stored batches, which only the claims use

@@ -95,6 +95,40 @@ test "a baseline needs enough batches, and all of their results" {
   expect send(edit state, "APPROVE m 2 21") == "ERR incomplete_period"
 }
 
+test "left-out batches have to be in the period, and leave 20, before any is found incomplete" {
+  var state = state_after(["CHART m 2 -10 10"])
+  for rest in ["2 30 without 1", "2 30 without 5 31", "1 20 without 5", "30 1 without 5"] {
+    expect send(edit state, "APPROVE m {rest}") == "ERR bad_period"
+  }
+
+  expect send(edit state, "APPROVE m 1 1001 without 5") == "ERR bad_period"
+  expect send(edit state, "APPROVE m 1 21 without 5 5") == "ERR incomplete_period"
+}
+
+test "a period that only varies in a left-out batch is flat" {
+  var state = state_after(["CHART m 2 -10 10", "RESULT m 1{" 0 0".repeat(20)} -1 1"])
+  expect send(edit state, "APPROVE m 1 21 without 21") == "ERR flat_baseline"
+}
+
+test "leaving out other batches makes a new baseline, even with the same limits" {
+  var state = state_after(["CHART m 2 -10 10", "RESULT m 1{" -1 1".repeat(22)}"])
+  for i, rest in ["", "without 1", "without 1 22", "without 22", ""] {
+    for _ in 0..2 {
+      expect send(edit state, "APPROVE m 1 22 {rest}").contains(" baseline={i + 1} ")
+    }
+  }
+}
+
+test "an approval that's sent again changes nothing, whatever has happened to a left-out batch" {
+  var state = state_after(["CHART m 2 -10 10", "RESULT m 2 1{" -1 1".repeat(20)}"])
+  reply = send(edit state, "APPROVE m 1 21 without 1")
+  expect reply.starts_with("OK raised=0 withdrawn=0 baseline=1 ")
+  for line in ["RESULT m 1 0", "CORRECT m 2 1 2 typo"] {
+    expect send(edit state, line).starts_with("OK")
+    expect send(edit state, "APPROVE m 1 21 without 1") == reply
+  }
+}
+
 test "a correction inside the baseline period doesn't move the limits" {
   var state = steady_chart()
   expect send(edit state, "CORRECT m 1 -1 -5 typo").starts_with("OK")

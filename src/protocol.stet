@@ -23,7 +23,7 @@ pub type Query =
 pub type Command =
   | create(name: Name, chart: Chart)
   | record(name: Name, first: ResultNumber, values: List<Value>)
-  | approve(name: Name, period: Period)
+  | approve(name: Name, period: Period, left_out: List<BatchNumber>)
   | correct(name: Name, correction: Correction)
   | recalibrate(name: Name, recalibration: Recalibration)
   | acknowledge(name: Name, request: Acknowledgement)
@@ -44,10 +44,10 @@ pub fn parse(line: [u8]) -> Request {
       :command(:create(parse_name(name), parse_chart(size, low, high)))
     ["RESULT", name, first, _, ..] =>
       :command(:record(parse_name(name), parse_number(first), words[3..].map(parse_value)))
-    ["APPROVE", name, first, last] => :command(:approve(parse_name(name), Period {
-      first: parse_number(first),
-      last: parse_number(last),
-    }))
+    ["APPROVE", name, first, last] =>
+      :command(:approve(parse_name(name), parse_period(first, last), []))
+    ["APPROVE", name, first, last, "without", _, ..] =>
+      :command(:approve(parse_name(name), parse_period(first, last), parse_batches(words[5..])))
     ["CORRECT", name, number, from, to, _, ..] => :command(:correct(parse_name(name), Correction {
       result_number: parse_number(number),
       from: parse_value(from),
@@ -97,9 +97,21 @@ fn parse_chart(size: Str, low: Str, high: Str) -> Chart {
   Chart { batch_size, specification: Specification { low: lowest, high: highest } }
 }
 
+fn parse_period(first: Str, last: Str) -> Period {
+  Period { first: parse_number(first), last: parse_number(last) }
+}
+
+// Returns them in rising order, each once.
+fn parse_batches(words: [Str]) -> List<BatchNumber> {
+  var numbers: List<BatchNumber> = words.map(word => parse_number(word))
+  numbers.sort()
+  numbers.dedup()
+  numbers
+}
+
 fn parse_acknowledgement(first: Str, last: Str, latest: Str, note: [Str]) -> Acknowledgement {
   request = Acknowledgement {
-    batches: Period { first: parse_number(first), last: parse_number(last) },
+    batches: parse_period(first, last),
     latest: parse_number(latest),
     note: parse_note(note),
   }

@@ -18,6 +18,21 @@ test "an acknowledgement's batches are compared once the rest of its line has pa
   expect parse("ACKNOWLEDGE a 2 1 1 \u{202e}") fails :bad_note
 }
 
+test "the batches to leave out are put in rising order, each once" {
+  expect parse("APPROVE a 1 22 without 10 3 010 9")
+    == :command(:approve("a", Period { first: 1, last: 22 }, [3, 9, 10]))
+}
+
+test "a malformed list of batches to leave out is told why" {
+  for rest in ["without", "except 3", "WITHOUT 3", "without=3", "3", "3 10", "except x"] {
+    expect parse("APPROVE a 1 22 {rest}") fails :bad_arguments
+  }
+
+  for rest in ["0", "3,10", "3 -1", "3 without 4", "1000000000000001"] {
+    expect parse("APPROVE a 1 22 without {rest}") fails :bad_number
+  }
+}
+
 test "a malformed request for episodes is told why" {
   for line in ["EPISODES", "EPISODES a 5", "EPISODES a all 1 2", "EPISODE a", "EPISODE a 1 2 3"] {
     expect parse(line) fails :bad_arguments

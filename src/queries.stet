@@ -104,8 +104,11 @@ fn batch_line(chart: Chart, number: BatchNumber, batch: Batch) -> Text {
 fn sample_fields(sample: Sample) -> Text { "mean={show(mean(sample))} range={show(range(sample))}" }
 
 pub fn baseline_line(baseline: Baseline) -> Text {
-  Baseline { number, period, starts, limits } = baseline
-  "baseline={number} period={period.first}..{period.last} starts={starts} {limit_fields(limits)}"
+  Baseline { number, period, starts, limits, left_out } = baseline
+  line =
+    "baseline={number} period={period.first}..{period.last} starts={starts} {limit_fields(limits)}"
+  if left_out.is_empty() { return line }
+  "{line} without={left_out.map(batch => "{batch}").join(",")}"
 }
 
 fn limit_fields(limits: Limits) -> Text {

@@ -21,7 +21,7 @@ pub table Rejection | explanation: Str {
   too_far_ahead     | "a rig may begin at most 1000 above last-result, but an engineer can send this result"
   stale_value       | "that result doesn't have the value that you're correcting"
   superseded        | "you made that correction and it was undone, so give a new note to redo it"
-  bad_period        | "a baseline period is 20 to 1000 batches long"
+  bad_period        | "a baseline period is 20 to 1000 batches long, and any that are left out have to be in it and leave at least 20"
   incomplete_period | "a result in that period hasn't arrived"
   flat_baseline     | "the results in that period vary too little to set limits"
   old_period        | "a first baseline has to begin within the latest 2500 batches"

@@ -82,6 +82,29 @@ test "a new baseline clears no finding, and a late batch still meets the old lim
   expect send(edit state, batches_with_means(21, [5.0])) == "OK raised=2 withdrawn=0"
 }
 
+test "a left-out batch is judged, and is part of a run, even at the start of the period" {
+  var state = state_after([
+    "CHART m 2 -10 10",
+    batches_with_means(1, [5.0] + List.filled(8, 1.0) + List.filled(8, -1.0) + List.filled(4, 0.0)),
+  ])
+  expect send(edit state, "APPROVE m 1 21 without 1").contains(" starts=1 center=0 ")
+  expect standing(state) == ["1 mean-above-limit unusual 1..2", "2 run-above-center unusual 1..18"]
+}
+
+test "approving a period again without a spoiled batch leaves the judged batches as they were" {
+  var state =
+    state_after(["CHART m 2 -10 10", "RESULT m 1{" -1 1".repeat(20)} -9 9 3 5", "APPROVE m 1 21"])
+  before = send(edit state, "FINDING m 1")
+  expect send(edit state, "APPROVE m 1 21 without 21")
+    .starts_with("OK raised=0 withdrawn=0 baseline=2 period=1..21 starts=23 ")
+  expect send(edit state, "FINDING m 1") == before
+
+  // Batches 22 and 23 have the same mean, which is only beyond the new limits.
+  expect send(edit state, "RESULT m 45 3 5") == "OK raised=1 withdrawn=0"
+  expect standing(state)
+    == ["1 range-above-limit unusual 41..42", "2 mean-above-limit unusual 45..46"]
+}
+
 test "a correction that breaks a run withdraws it, and the finding says why" {
   var state = steady_chart()
   expect send(edit state, batches_with_means(21, List.filled(10, 0.5))).starts_with("OK raised=2")

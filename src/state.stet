@@ -23,8 +23,15 @@ pub BatchIndexes is store.Indexes<BatchKey, Batch> {
 }
 
 // Limits that an engineer approved. They judge the batches from `starts` on, until a later
-// baseline starts.
-pub data Baseline { number: Int, period: Period, starts: BatchNumber, limits: Limits }
+// baseline starts. They come from the period's batches, apart from those in `left_out`, which is in
+// rising order.
+pub data Baseline {
+  number: Int,
+  period: Period,
+  starts: BatchNumber,
+  limits: Limits,
+  left_out: List<BatchNumber> = [],
+}
 
 // A chart's baselines sort by where they start, and then by their numbers.
 pub type BaselineKey = (Name, BatchNumber, Int)
