@@ -621,3 +621,127 @@ test "whatever fails, an acknowledgement is saved whole or not at all, and a con
     expect listed("after", "HISTORY m") == up_to(3)
   })
 }
+
+const usual_limits = "center=0 mean-limits=-3.76..3.76 range-limits=0..6.534"
+
+test "spoiled and incomplete batches are left out of baselines, and are still judged" {
+  with_server(() => {
+    sign_in("before", "ann")
+    for name in ["a", "b", "c"] { expect send("before", "CHART {name} 2 -10 10") == "OK" }
+    leave_out_a_spoiled_batch_and_restart()
+    leave_out_incomplete_batches()
+    replace_a_spoiled_baseline()
+    refuse_bad_approvals()
+    leave_out_the_most_batches()
+  })
+}
+
+fn leave_out_a_spoiled_batch_and_restart() {
+  baseline = "baseline=1 period=1..21 starts=1 {usual_limits} without=9"
+  expect send("before", "RESULT a 1{" -1 1".repeat(8)} 0 9{" -1 1".repeat(12)}").starts_with("OK")
+  expect send("before", "APPROVE a 1 21 without 9") == "OK raised=2 withdrawn=0 {baseline}"
+  findings = send("before", "FINDINGS a")
+  expect findings.lines()[1..].map(line => line.words().list()[1..4].join(" ")) == [
+    "trigger=mean-above-limit verdict=unusual results=17..18",
+    "trigger=range-above-limit verdict=unusual results=17..18",
+  ]
+
+  power_loss()
+  start([])
+  for name in ["ann", "rig"] { sign_in(name, name) }
+  expect send("ann", "APPROVE a 1 21 without 9 9") == "OK raised=0 withdrawn=0 {baseline}"
+  expect send("ann", "BASELINES a") == "OK 1\n{baseline}"
+  expect listed("ann", "HISTORY a") == up_to(2)
+}
+
+// Batch 3 lacks a result, and batch 10 has none.
+fn leave_out_incomplete_batches() {
+  for results in ["1 -1 1 -1 1 -1", "7{" -1 1".repeat(6)}", "21{" -1 1".repeat(12)}"] {
+    expect send("ann", "RESULT b {results}").starts_with("OK")
+  }
+
+  for request in ["APPROVE b 1 22", "APPROVE b 1 22 without 3"] {
+    expect send("ann", request).starts_with("ERR incomplete_period ")
+  }
+
+  expect send("ann", "APPROVE b 1 22 without 10 3 10")
+    == "OK raised=0 withdrawn=0 baseline=1 period=1..22 starts=1 {usual_limits} without=3,10"
+  expect send("rig", "RESULT b 6 9") == "OK raised=2 withdrawn=0"
+}
+
+fn replace_a_spoiled_baseline() {
+  steady = " -0.5 0.5".repeat(10)
+  expect send("ann", "RESULT a 43{steady} 0 3{steady}").starts_with("OK")
+  expect send("ann", "APPROVE a 22 42")
+    == "OK raised=0 withdrawn=0 baseline=2 period=22..42 starts=43"
+      + " center=0.071429 mean-limits=-1.987618..2.130476 range-limits=0..3.578143"
+
+  limits = "center=0 mean-limits=-1.88..1.88 range-limits=0..3.267"
+  expect send("ann", "APPROVE a 22 42 without 32")
+    == "OK raised=0 withdrawn=0 baseline=3 period=22..42 starts=43 {limits} without=32"
+  expect send("ann", "RESULT a 85 1.5 2.5") == "OK raised=1 withdrawn=0"
+  expect send("ann", "FINDING a 3").lines()[2] == "batch=43 mean=2 range=1 baseline=3 {limits}"
+}
+
+fn refuse_bad_approvals() {
+  for (connection, request, rejection) in [
+    ("ann", "APPROVE b 1 22 without 3 10 11", "bad_period"),
+    ("ann", "APPROVE b 1 22 without 10 23", "bad_period"),
+    ("ann", "APPROVE b 1 22 without", "bad_arguments"),
+    ("ann", "APPROVE b 1 22 except 3 10", "bad_arguments"),
+    ("ann", "APPROVE b 1 22 without 0", "bad_number"),
+    ("ann", "APPROVE b 1 22 without 3,10", "bad_number"),
+    ("ann", "APPROVE nowhere 1 22 without 23", "no_chart"),
+    ("rig", "APPROVE b 1 22 without 3 10", "forbidden"),
+  ] {
+    expect send(connection, request).starts_with("ERR {rejection} ")
+  }
+
+  expect listed("ann", "HISTORY b") == up_to(2)
+}
+
+fn leave_out_the_most_batches() {
+  expect send("ann", "RESULT c 1{" -1 1".repeat(20)}").starts_with("OK")
+  expect send("ann", "APPROVE c 1 1001 without {up_to(1001)[20..].join(" ")}")
+    .starts_with("ERR bad_period ")
+  expect send("ann", "APPROVE c 1 1000 without {up_to(1000)[20..].join(" ")}")
+    == "OK raised=0 withdrawn=0 baseline=1 period=1..1000 starts=1 {usual_limits}"
+      + " without={up_to(1000)[20..].join(",")}"
+}
+
+test "engineers who leave a batch out at once make one baseline, whenever that batch is completed" {
+  with_server(() => {
+    set_up_chart()
+    sign_in("bo", "bo")
+    expect send("rig", "RESULT m 41 0") == "OK raised=0 withdrawn=0"
+    (anns, bos, rigs) = simulate(
+      only: [],
+      () => tasks.all(
+        () => send("ann", "APPROVE m 1 21 without 21"),
+        () => send("bo", "APPROVE m 1 21 without 21 21"),
+        () => send("rig", "RESULT m 42 9"),
+      ),
+    )
+    expect anns == bos and anns.ends_with(" {usual_limits} without=21")
+    expect listed("ann", "BASELINES m") == up_to(2)
+    expect rigs == "OK raised=2 withdrawn=0"
+    judge = if anns.contains(" starts=21 ") { 2 } else { 1 }
+    expect send("ann", "FINDING m 1").contains(" baseline={judge} ")
+  })
+}
+
+test "whatever fails, a baseline is saved with its left-out batches or not at all" {
+  with_server(() => {
+    set_up_chart()
+    request = "APPROVE m 1 22 without 22 21"
+    reply = simulate(() => send("ann", request))
+    let_writes_finish()
+
+    sign_in("after", "ann")
+    was_saved = send("after", "HISTORY m 2") != "OK 0"
+    expect was_saved or not reply.starts_with("OK")
+    baseline = "baseline=2 period=1..22 starts=21 {usual_limits} without=21,22"
+    expect send("after", "BASELINES m 1") == if was_saved { "OK 1\n{baseline}" } else { "OK 0" }
+    expect send("after", request) == "OK raised=0 withdrawn=0 {baseline}"
+  })
+}
