@@ -56,7 +56,7 @@ type Step =
   | record(first: Int, values: List<Int>)
   | correct(number: Int, from: Int, to: Int)
   | recalibrate(number: Int)
-  | approve(first: Int, last: Int)
+  | approve(first: Int, last: Int, without: List<Int>)
 
 // Returns none if the step that was drawn can't be taken.
 fn Machine.draw_step(edit self, edit rng: random.Rng) -> Step? {
@@ -68,7 +68,10 @@ fn Machine.draw_step(edit self, edit rng: random.Rng) -> Step? {
     1 | 2 => :correct(number, try @model.values.get(number), other_value)
     3 => {
       first = 1 + rng.below(if @model.baselines().is_empty() { 3 } else { 20 })
-      :approve(first, first + 19 + if rng.below(2) == 0 { 0 } else { rng.below(13) - 1 })
+      length = 20 + if rng.below(2) == 0 { 0 } else { rng.below(13) - 1 }
+      count = if rng.below(2) == 0 { 0 } else { 1 + rng.below(3) }
+      without = List<Int>.filled_by(count, _ => first + rng.below(length + count + 1))
+      :approve(first, first + length + count - 1, without)
     }
     4 => @draw_resend(edit rng)
     // This result may not have arrived, or may have another value.
@@ -106,7 +109,10 @@ fn take_step(edit model: Model, step: Step, role: Role) -> (Text, Text) {
       model.correct(number, from, to),
     )
     :recalibrate(number) => ("RECALIBRATE {name} {number} service", model.recalibrate(number))
-    :approve(first, last) => ("APPROVE {name} {first} {last}", model.approve(first, last))
+    :approve(first, last, without) => {
+      list = if without.is_empty() { "" } else { " without {without.map(it => "{it}").join(" ")}" }
+      ("APPROVE {name} {first} {last}{list}", model.approve(first, last, without))
+    }
   }
 }
 
@@ -254,6 +260,7 @@ fn compare_with_model(seed: Int, sizes: (Int, Int)) -> Set<Text> {
       if head.contains(" acknowledged=") { seen.add("acknowledged") }
     }
 
+    if reply.contains(" without=") { seen.add("left out") }
     if reply.starts_with("ERR") {
       seen.add(reply)
     } else if field(reply, 2) != "0" {
@@ -280,6 +287,7 @@ test "the findings are just the model's, over runs that reach every trigger and 
 
   expect seen.keys().filter(it => not it.starts_with("ERR")).sorted() == [
     "acknowledged",
+    "left out",
     "mean-above-limit",
     "mean-below-limit",
     "range-above-limit",
@@ -380,4 +388,56 @@ test "on a crowded chart, the episodes and the open findings are the model's aft
 fn step_in_both(edit model: Model, edit state: State, step: Step) {
   (request, reply) = take_step(edit model, step, :engineer)
   expect send(edit state, request, model.now) == reply
+}
+
+// What has happened to a batch. A spoiled one has a wild last result, and a short one lacks it.
+type Fate = spoiled | short | lost
+type Early = Int where 1 <= it <= 28
+type Slack = Int where 0 <= it <= 4
+data Approval { first: Few, slack: Slack, without: List<Early>, names_the_faulty: Bool }
+
+test "with spoiled and missing results, the baselines and the findings are the model's" (
+  size: BatchSize,
+  faults: [(Early, Fate); 3],
+  approvals: [Approval; 4],
+) {
+  set_time_limit(120s)
+  var state = State {}, model = Model("m", size, -10 * million, 10 * million)
+  expect send(edit state, "CHART m {size} -10 10") == "OK"
+
+  // No two batches have the same range, so using a wrong one would show in the limits.
+  fates = Map.of(faults, ((batch, fate)) => (Int(batch), fate))
+  var late = List<Step>()
+  for batch in 1..=30 {
+    first = (batch - 1) * size + 1
+    var values = List<Int>.filled_by(size, i => i % 2 * (million + batch * batch % 61 * 1_009))
+    match fates.get(batch) {
+      some(:spoiled) => values[size - 1] = 11 * million
+      some(:short) => late.push(:record(first + size - 1, [values.pop() else panic("it has two")]))
+      some(:lost) => {
+        late.push(:record(first, values.map(value => value + 5 * million)))
+        continue
+      }
+      none => {}
+    }
+
+    step_in_both(edit model, edit state, :record(first, values))
+  }
+
+  for Approval { first, slack, without, names_the_faulty } in approvals {
+    last = first + 22 + slack
+    var named: List<Int> = without.first_items(3).map(batch => Int(batch))
+    if names_the_faulty {
+      named += fates.keys().filter(batch => first <= batch <= last)
+    }
+
+    for _ in 0..2 {
+      step_in_both(edit model, edit state, :approve(first, last, named))
+    }
+
+    _ = expect_same(edit model, edit state)
+  }
+
+  for step in late { step_in_both(edit model, edit state, step) }
+  _ = expect_same(edit model, edit state)
 }

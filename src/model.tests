@@ -5,6 +5,7 @@ pub const million = 1_000_000
 data Band {
   number: Int,
   period: (Int, Int),
+  left_out: Set<Int>,
   starts: Int,
   center: Int,
   margin: Int,
@@ -174,10 +175,16 @@ pub fn Model.recalibrate(edit self, number: Int) -> Text {
   @settle()
 }
 
-pub fn Model.approve(edit self, first: Int, last: Int) -> Text {
-  if last - first < 19 { return "ERR bad_period" }
+pub fn Model.approve(edit self, first: Int, last: Int, without: [Int]) -> Text {
+  left_out = Set.of(without)
+  count = last - first + 1 - left_out.size
+  if count < 20 or last - first > 999 or without.any(batch => batch < first or batch > last) {
+    return "ERR bad_period"
+  }
+
   var means = 0, ranges = 0, starts = first
   for batch in first..=last {
+    if left_out.has(batch) { continue }
     (mean, range) = @figures(batch) else return "ERR incomplete_period"
     means += mean
     ranges += range
@@ -189,11 +196,11 @@ pub fn Model.approve(edit self, first: Int, last: Int) -> Text {
     }
   }
 
-  count = last - first + 1
   mean_range = divide(ranges, count)
   band = Band {
     number: @bands.size + 1,
     period: (first, last),
+    left_out,
     starts,
     center: divide(means, count),
     margin: divide(mean_range * a2[@size - 2], 1000),
@@ -204,8 +211,10 @@ pub fn Model.approve(edit self, first: Int, last: Int) -> Text {
   if band.margin == 0 { return "ERR flat_baseline" }
   if @bands.last() is some(latest)
       and latest.period == band.period
+      and latest.left_out == band.left_out
       and latest.limits() == band.limits() {
-    return "{@settle()} {latest.line()}"
+    line = latest.line()
+    return "{@settle()} {line}"
   }
 
   @bands.push(band)
@@ -276,7 +285,12 @@ fn Band.limits(self) -> Text {
 }
 
 fn Band.line(self) -> Text {
-  "baseline={@number} period={@period.0}..{@period.1} starts={@starts} {@limits()}"
+  var line = "baseline={@number} period={@period.0}..{@period.1} starts={@starts} {@limits()}"
+  for i, batch in @left_out.keys().sorted() {
+    line.add(if i == 0 { " without={batch}" } else { ",{batch}" })
+  }
+
+  line
 }
 
 pub fn Model.baselines(self) -> List<Text> { @bands.map(band => band.line()) }
