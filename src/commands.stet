@@ -218,6 +218,27 @@ fn approve(
   left_out: List<BatchNumber>,
   stamp: Stamp,
 ) -> (Baseline, Tally) {
+  // **The limits come from exactly the batches that weren't left out,** and are saved with the
+  // list.
+  claim if succeeds {
+    baseline = result.0
+    baseline.period == period
+      and baseline.left_out == left_out
+      and (old state).charts.row(name) is some(chart)
+      and baseline.limits.are_from(
+        chart.batch_size,
+        samples_of(old state, name, kept_batches(period, left_out)),
+      )
+  }
+
+  // **It adds that baseline and no other,** unless it's the latest already.
+  claim if succeeds {
+    key = (name, result.0.starts, result.0.number)
+    (identical(state, old state) and (old state).latest_baseline(name) == result.0)
+      or (state.baselines.row(key) == result.0
+        and state.baselines.differs_only_at((old state).baselines, key))
+  }
+
   limits =
     Limits.from_baseline(state.chart(name).batch_size, kept_samples(state, name, period, left_out))
   baseline = match state.latest_baseline(name) {
@@ -256,8 +277,27 @@ fn review_complete_batches(
   update_findings(edit state, name, first, last, now)
 }
 
-// Returns the values of each of the period's batches that isn't left out.
+// Returns the values of each of the period's batches that isn't left out. No batch may be listed
+// twice.
 fn kept_samples(state: State, name: Name, period: Period, left_out: [BatchNumber]) -> List<Sample> {
+  claim if succeeds {
+    result == samples_of(state, name, kept_batches(period, left_out))
+  }
+
+  // **Every batch that's kept is complete.**
+  claim if succeeds {
+    every number in period.first..period.last + 1 {
+      left_out.has(number) or sample_at(state, name, number) is not none
+    }
+  }
+
+  // **A left-out batch needn't be,** so only one that's kept makes a period incomplete.
+  claim if fails Rejection.incomplete_period {
+    any number in period.first..period.last + 1 {
+      not left_out.has(number) and sample_at(state, name, number) is none
+    }
+  }
+
   length = period.last - period.first + 1
   is_valid = length <= max_baseline_batches
     and length - left_out.size >= min_baseline_batches
@@ -266,6 +306,12 @@ fn kept_samples(state: State, name: Name, period: Period, left_out: [BatchNumber
 
   var samples = List<Sample>()
   for number in period.first..period.last + 1 {
+    invariant samples == samples_of(
+      state,
+      name,
+      range_list(period.first, number).filter(it => not left_out.has(it)),
+    )
+
     if left_out.has(number) { continue }
     sample = state.batches.get((name, number))?.sample() else fail Rejection.incomplete_period
     samples.push(sample)
@@ -278,6 +324,18 @@ fn kept_samples(state: State, name: Name, period: Period, left_out: [BatchNumber
 
 spec fn reading_at(state: State, key: BatchKey, position: Int) -> Reading? {
   try (try state.batches.row(key)).slots.get(position)
+}
+
+spec fn sample_at(state: State, name: Name, batch: Int) -> Sample? {
+  (try state.batches.row((name, try BatchNumber.of(batch)))).sample()
+}
+
+spec fn samples_of(state: State, name: Name, batches: [Int]) -> [Sample] {
+  batches.filter_map(batch => sample_at(state, name, batch))
+}
+
+spec fn kept_batches(period: Period, left_out: [BatchNumber]) -> [Int] {
+  range_list(period.first, period.last + 1).filter(it => not left_out.has(it))
 }
 
 spec fn is_within_reach(state: State, name: Name, first: ResultNumber) -> Bool {

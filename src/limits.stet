@@ -38,13 +38,7 @@ pub fn Limits.from_baseline(size: BatchSize, samples: [Sample]) -> Limits {
   require min_baseline_batches <= samples.size <= max_baseline_batches
 
   // **The textbook's limits,** with each step rounded to six places.
-  claim if succeeds {
-    result.center.units == mean_of_means(samples)
-      and result.upper.units == result.center.units + times_mean_range(factors(size).a2, samples)
-      and result.lower.units == result.center.units - times_mean_range(factors(size).a2, samples)
-      and result.range_lower.units == times_mean_range(factors(size).d3, samples)
-      and result.range_upper.units == times_mean_range(factors(size).d4, samples)
-  }
+  claim if succeeds { result.are_from(size, samples) }
 
   // **A period is only refused if its limits would have no width.**
   claim fails == (times_mean_range(factors(size).a2, samples) == 0)
@@ -97,6 +91,15 @@ fn scale(mean_range: Spread, factor: Factor) -> Amount {
 }
 
 // ## The formulas in exact arithmetic, in millionths, which only the claims use
+
+pub spec fn Limits.are_from(self, size: BatchSize, samples: [Sample]) -> Bool {
+  samples.size > 0
+    and @center.units == mean_of_means(samples)
+    and @upper.units == @center.units + times_mean_range(factors(size).a2, samples)
+    and @lower.units == @center.units - times_mean_range(factors(size).a2, samples)
+    and @range_lower.units == times_mean_range(factors(size).d3, samples)
+    and @range_upper.units == times_mean_range(factors(size).d4, samples)
+}
 
 spec fn mean_of_means(samples: [Sample]) -> Int {
   require samples.size > 0
