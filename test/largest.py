@@ -80,6 +80,22 @@ def approve_the_most_findings(ann):
     assert f" standing={25_000 + raised} " in ann.ask("STATUS worst")
 
 
+# Each baseline leaves out 980 batches, and there are more than a page of them.
+def leave_out_the_most_batches(ann):
+    ann.ask("CHART sparse 2 -10 10")
+    ann.ask("RESULT sparse 1" + " -1 1" * 21)
+    lists = [[str(batch) for batch in (first, *range(22, 1_001))] for first in (1, 21)]
+    for turn in range(101):
+        ann.ask(f"APPROVE sparse 1 1000 without {' '.join(lists[turn % 2])}")
+
+    page = ann.timed("BASELINES sparse")
+    assert [line.split()[-1] for line in page] == [f"without={','.join(it)}" for it in lists] * 50
+
+    # Nearly all of these batches were left out, and each is judged.
+    reply = Client(RIG).timed("RESULT sparse 43" + " 9" * 2_000)
+    assert reply == f"OK raised={1_000 + (1_000 - 8)} withdrawn=0", reply
+
+
 def send_the_longest_line(ann):
     ann.ask("CHART wild 2 0 1")
     ann.ask("RESULT wild 1" + " 0 1" * 20)
@@ -153,6 +169,7 @@ try:
     ann = Client(ENGINEER)
     approve_the_largest_backlog(ann)
     approve_the_most_findings(ann)
+    leave_out_the_most_batches(ann)
     send_the_longest_line(ann)
     send_from_many_rigs(ann)
     acknowledge_a_long_episode()
