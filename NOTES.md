@@ -1,7 +1,7 @@
 # Notes
 
 ## Open question
-- A baseline that's approved again without a spoiled batch "takes the place of the spoiled one". Should it also judge again the batches that the spoiled one has judged? That would break rule 1, so today it doesn't. Like any later baseline, it starts after the highest complete batch, and drift that the spoiled limits missed before then stays unreported.
+- A baseline that's approved again without a spoiled batch "takes the place of the spoiled one". Should it also judge again the batches that the spoiled one has judged? That would break rule 1, so today it doesn't. Like any later baseline, it starts after the highest complete batch, so before that, drift that the spoiled limits missed stays unreported, and the findings that they raised still stand.
 
 ## Rules that must always hold
 1. Approved limits never move. No later result, correction or baseline changes the limits that a batch was judged by.

@@ -39,7 +39,7 @@ A request is one line of UTF-8, up to 4,096 bytes long. The reply is `OK …` or
 | `AUTH token` | Signs in. It has to be the first line. A rig may then send only RESULT and STATUS. |
 | `CHART chart size low high` | Creates a chart, with 2 to 10 results in a batch, and its specification. |
 | `RESULT chart number value…` | Records results from that number on. They count from 1, and may come in any order, but a rig can't skip far ahead (see below). |
-| `APPROVE chart first last` | Freezes limits from a period of 20 to 1,000 complete batches. |
+| `APPROVE chart first last [without batch…]` | Freezes limits from a period of 20 to 1,000 batches, which have to be complete unless they're left out (see below). |
 | `RECALIBRATE chart number note…` | Records that the machine was recalibrated just before that result. |
 | `CORRECT chart number old new note…` | Changes a result's value, on the record. `old` has to be its present value. |
 | `ACKNOWLEDGE chart first last latest note…` | Acknowledges each open finding that lies wholly within batches `first` to `last`, and whose number is at most `latest`. |
@@ -67,6 +67,14 @@ A value is an exact decimal of up to six places, between -1e9 and 1e9. A chart's
 | `run-above-center`, `run-below-center` | Nine batch means in a row on one side of the center |
 | `trend-up`, `trend-down` | Six batch means in a row that keep rising, or keep falling |
 | `result-out-of-spec` | One result outside the specification, even with no baseline |
+
+### Leaving batches out of a baseline
+After `without`, list the batches that shouldn't count toward the limits, in any order. They may be incomplete, or have no results. Each has to be inside the period, and at least 20 have to remain, or the reply is `ERR bad_period`. The 1,000 includes those that are left out, and the list has to fit in the line's 4,096 bytes. A left-out batch is still charted and judged like any other.
+
+    > APPROVE m 1 22 without 10 3
+    OK raised=0 withdrawn=0 baseline=1 period=1..22 starts=1 center=0 mean-limits=-3.76..3.76 range-limits=0..6.534 without=3,10
+
+If you spot a spoiled batch after approving its period, approve the period again without it. The new baseline takes over at `starts`, which is after the highest complete batch. **Earlier batches keep the spoiled limits,** since approved limits never move. Their findings still stand, and none is added, so read them in BATCHES for what the new limits would have caught.
 
 ### Episodes and acknowledging
 A finding covers the batches that hold its results, complete or not. An episode is a longest stretch of consecutive batches that standing findings cover, whatever their triggers. A recalibration cuts it just before the batch that holds the recalibration's result. So results, corrections and recalibrations may join, split or remove episodes, but acknowledging never does.
@@ -115,13 +123,14 @@ The proofs are about calls that return. They assume that Stet's store works as i
 - **Skipping ahead.** A rig's line is refused, and saves and raises nothing, if it begins more than 1,000 above its chart's highest stored result, or above 1,000 on an empty chart. That no other line gets `ERR too_far_ahead` is only tested, and so is that a confirmed line gets OK whoever sends it again.
 - **Saving results.** Each result of a line is stored as it was sent, in a slot of its own, and no earlier result changes. Saving is refused only if one was already sent with another value. A correction changes only the slot that it names, and only if that has the old value that it names. Parsing the line, and recognizing a correction that's sent again, are only tested.
 - **A batch's figures.** Its range is exact, and its mean is the exact one rounded to six places, with a half going to the even digit.
-- **Limits.** The center is the mean of the period's means, the mean limits are A2 times its mean range on each side, and the range limits are D3 and D4 times that range, with each step rounded in the same way. No values make this overflow, and a period is refused as flat exactly when its mean limits would have no width. The table of factors, and fetching the period's batches, are only tested.
+- **Limits.** The center is the mean of the period's means, the mean limits are A2 times its mean range on each side, and the range limits are D3 and D4 times that range, with each step rounded in the same way. No values make this overflow, and a period is refused as flat exactly when its mean limits would have no width. The table of factors is only tested.
+- **A baseline's batches.** An approval's limits come from the present values of exactly those batches of its period that it doesn't leave out, and all of those are complete. The baseline is saved with that period and list, unless it's the latest already. A left-out batch never causes `ERR incomplete_period`. Parsing the list, and which periods get `ERR bad_period`, are only tested.
 - **Patterns.** When a batch is reviewed, a pattern that ends there is found exactly when it's in the stored batches and, for a run or a trend, no stored recalibration falls inside it. It lists exactly the present values of its batches. The results that are found outside the specification are exactly those that are. Looking up which baseline judges a batch is only tested. Which batches are reviewed, and saving what was found, are checked on every write.
 - **Verdicts.** A finding's verdict is "out-of-spec" exactly when one of its values is outside the specification that it holds.
 - **Recording an acknowledgement.** One whose count is above 0 adds just one entry to the history, with its sender, its request and that count. Any other saves nothing. That it takes in only findings that it names is checked on every write, and that it misses none is only tested.
 
 **Checked on every write,** but not proved. A write that breaks one isn't saved, and gets `ERR unavailable`.
-- At every batch that the write could affect, the standing findings are just those in the data, once each and with the present values of their results. This check reads the batches afresh, but shares the pattern rules, and the lookups of baselines, recalibrations and standing findings, with the code that it checks.
+- At every batch that the write could affect, the standing findings are just those in the data, once each and with the present values of their results. That includes a batch that a baseline left out. This check reads the batches afresh, but shares the pattern rules, and the lookups of baselines, recalibrations and standing findings, with the code that it checks.
 - No standing run or trend spans a recalibration, whichever was saved second.
 - A finding is withdrawn only once its pattern is gone, and names a new correction or recalibration among its own results. It keeps the values that it last stood with, and a withdrawal is final.
 - A new finding holds its chart's specification. No finding is removed, and its trigger, results, batch, specification and time never change.
@@ -130,7 +139,7 @@ The proofs are about calls that return. They assume that Stet's store works as i
 - A judged batch never gets other limits, and a batch has its chart's size.
 
 **Only tested:**
-- That valid requests are accepted, and the text of replies. A model that works out every finding from scratch is compared with two charts at once, over every batch size, decimal values, periods of 20 to 31 batches, skipped numbers, resends and refusals. That covers the limits, the history, and each finding in full, standing or withdrawn.
+- That valid requests are accepted, and the text of replies. A model that works out every finding from scratch is compared with two charts at once, over every batch size, decimal values, periods of 20 to 34 batches, left-out batches, skipped numbers, resends and refusals. That covers the limits, the history, and each finding in full, standing or withdrawn.
 - That every standing finding is in exactly one episode, and no withdrawn one is in any. The same model gives the episodes' lines, the open findings and their counts.
 - That confirmed writes survive races, crashes and a full disk, and that the largest requests go through.
 - That a client without a token gets the same refusal however close its guess is.
