@@ -109,7 +109,7 @@ NOTES.md has the finer rules.
 - **A first baseline has to begin within the latest 2,500 batches,** or APPROVE gets `ERR old_period`. That counts the batches that have any result, up to the highest complete one. You can approve an older period as a second baseline, but then it never judges the batches that are already complete, so drift among those can be missed.
 
 ## What's proved, and what isn't
-The proofs are about calls that return. They assume that Stet's store works as it says, including that a write which panics or is refused saves nothing.
+The proofs don't promise that a request gets a reply. They assume that Stet's store works as it says, and so that a write which is refused or fails partway saves nothing. Turning a line into a request, and writing the reply, are only tested.
 
 **Proved for every request,** and checked on each write as well:
 - Approved limits, a chart's settings, a recalibration and an entry in the history are never edited or removed. Nor is the value that a rig sent.
@@ -118,25 +118,26 @@ The proofs are about calls that return. They assume that Stet's store works as i
 
 **Proved of every command:** only APPROVE adds limits, only RECALIBRATE adds a recalibration, and only CORRECT changes a value. So new results never bring new limits. ACKNOWLEDGE changes no result, limit or verdict, and raises or withdraws no finding.
 
-**Proved of one step,** with where each proof stops:
-- **Who may do what.** A rig can only send results and ask for a status, and a command is run with its sender's role and stamped with their name. Finding the name and the role from a token is only tested.
+**Proved of one step in a request.** That each step is run, and is given the right input, is only tested unless it says otherwise here.
+- **Who may do what.** A rig can only send results and ask for a status, and every command is run with its sender's role and name. Finding those from a token is only tested. So is that the history shows the right name, except for an acknowledgement.
 - **Skipping ahead.** A rig's line is refused, and saves and raises nothing, if it begins more than 1,000 above its chart's highest stored result, or above 1,000 on an empty chart. That no other line gets `ERR too_far_ahead` is only tested, and so is that a confirmed line gets OK whoever sends it again.
-- **Saving results.** Each result of a line is stored as it was sent, in a slot of its own, and no earlier result changes. Saving is refused only if one was already sent with another value. A correction changes only the slot that it names, and only if that has the old value that it names. Parsing the line, and recognizing a correction that's sent again, are only tested.
+- **Saving results.** Each result of a line is stored under its own number, as it was sent, and no earlier result changes. This step refuses a line only if one of its results was already sent with another value. A correction changes only the result that it names, and only if `old` is its present value. Recognizing a correction that's sent again is only tested.
 - **A batch's figures.** Its range is exact, and its mean is the exact one rounded to six places, with a half going to the even digit.
-- **Limits.** The center is the mean of the period's means, the mean limits are A2 times its mean range on each side, and the range limits are D3 and D4 times that range, with each step rounded in the same way. No values make this overflow, and a period is refused as flat exactly when its mean limits would have no width. The table of factors is only tested.
-- **A baseline's batches.** An approval's limits come from the present values of exactly those batches of its period that it doesn't leave out, and all of those are complete. The baseline is saved with that period and list, unless it's the latest already. A left-out batch never causes `ERR incomplete_period`. Parsing the list, and which periods get `ERR bad_period`, are only tested.
-- **Patterns.** When a batch is reviewed, a pattern that ends there is found exactly when it's in the stored batches and, for a run or a trend, no stored recalibration falls inside it. It lists exactly the present values of its batches. The results that are found outside the specification are exactly those that are. Looking up which baseline judges a batch is only tested. Which batches are reviewed, and saving what was found, are checked on every write.
-- **Verdicts.** A finding's verdict is "out-of-spec" exactly when one of its values is outside the specification that it holds.
-- **Recording an acknowledgement.** One whose count is above 0 adds just one entry to the history, with its sender, its request and that count. Any other saves nothing. That it takes in only findings that it names is checked on every write, and that it misses none is only tested.
+- **Limits.** The center is the mean of the batches' means. The mean limits are A2 times their mean range on each side of it, and the range limits are D3 and D4 times that range. Each step is rounded as a batch's mean is, and none can overflow. A period is refused as flat exactly when its mean limits would have no width. That A2, D3 and D4 have their textbook values is only tested.
+- **A baseline's batches.** An approval's limits come from the present values of exactly those batches of its period that it doesn't leave out, and all of those are complete. The baseline is saved with that period and list, unless it's the latest already. A left-out batch never causes `ERR incomplete_period`. Which periods get `ERR bad_period` is only tested. So is `starts`, and with it that new limits take over as soon as they should.
+- **Patterns.** The search at a batch finds every pattern that ends there, and makes none up. Only complete batches that have limits count, and no run or trend spans a recalibration. A pattern lists exactly the present values of its batches. The search also finds exactly those of the batch's results that are outside the specification, even if it's incomplete or has no limits. Looking up which baseline judges a batch is only tested. That the right batches are searched, and that what's found is saved, is checked on every write.
+- **Verdicts.** A finding's verdict is "out-of-spec" exactly when one of its values is outside the specification. That it goes by its own chart's specification is checked on every write.
+- **Recording an acknowledgement.** One that closes any findings adds just one entry to the history, with its sender, its request and how many it closed. Any other saves nothing. That it closes only findings that it names is checked on every write. That it misses none, and that they stay closed until their values change, is only tested.
 
-**Checked on every write,** but not proved. A write that breaks one isn't saved, and gets `ERR unavailable`.
-- At every batch that the write could affect, the standing findings are just those in the data, once each and with the present values of their results. That includes a batch that a baseline left out. This check reads the batches afresh, but shares the pattern rules, and the lookups of baselines, recalibrations and standing findings, with the code that it checks.
+**Checked on every write,** but not proved. A write that breaks one of these rules isn't saved, and gets `ERR unavailable`. The checks share the pattern rules, and the lookups of stored data, with the code that they check, so they could miss a mistake in those.
+- At every batch that the write could affect, the standing findings are just those in the data, once each and with the present values of their results. That includes a batch that a baseline left out.
 - No standing run or trend spans a recalibration, whichever was saved second.
 - A finding is withdrawn only once its pattern is gone, and names a new correction or recalibration among its own results. It keeps the values that it last stood with, and a withdrawal is final.
-- A new finding holds its chart's specification. No finding is removed, and its trigger, results, batch, specification and time never change.
-- A finding stops being open only by being withdrawn, or by a new acknowledgement in the history that names it and isn't a resend. The entry's count is right. This check shares the lookups of a range's findings, their marks and earlier requests with the code that it checks.
+- A new finding goes by its chart's specification. No finding is removed, and its trigger, results, batch, specification and time never change.
+- A finding stops being open only by being withdrawn, or by a new acknowledgement in the history that names it and isn't a resend. The entry's count is right.
 - A finding that's withdrawn, or whose values change, is no longer acknowledged.
-- A judged batch never gets other limits, and a batch has its chart's size.
+- A batch that has been judged never gets other limits.
+- Every batch has its chart's batch size.
 
 **Only tested:**
 - That valid requests are accepted, and the text of replies. A model that works out every finding from scratch is compared with two charts at once, over every batch size, decimal values, periods of 20 to 34 batches, left-out batches, skipped numbers, resends and refusals. That covers the limits, the history, and each finding in full, standing or withdrawn.
