@@ -320,6 +320,25 @@ test "a correction that's sent again doesn't undo a colleague's reversal of it" 
   })
 }
 
+test "a correction that found its work done doesn't undo a later reversal, even after a restart" {
+  with_server(() => {
+    for name in ["ann", "bo"] { sign_in(name, name) }
+    expect send("ann", "CHART p 2 -10 10") == "OK"
+    expect send("ann", "RESULT p 1 15 5") == "OK raised=1 withdrawn=0"
+    expect send("ann", "CORRECT p 1 15 7 typo") == "OK raised=0 withdrawn=1"
+    expect send("bo", "CORRECT p 1 15 7 typo") == "OK raised=0 withdrawn=0"
+    expect send("ann", "CORRECT p 1 7 15 it was real") == "OK raised=1 withdrawn=0"
+
+    power_loss()
+    start([])
+    sign_in("bo-again", "bo")
+    expect send("bo-again", "CORRECT p 1 15 7 typo").starts_with("ERR superseded ")
+    expect send("bo-again", "BATCHES p").contains(" values=15,5 ")
+    expect listed("bo-again", "HISTORY p") == up_to(3)
+    expect send("bo-again", "CORRECT p 1 15 7 checked again") == "OK raised=0 withdrawn=1"
+  })
+}
+
 const too_far_ahead = "ERR too_far_ahead a rig may begin at most 1000 above last-result, but an engineer can send this result"
 
 test "a rig's wild result number doesn't hold up new limits" {
