@@ -191,21 +191,41 @@ test "a correction gets OK exactly when it's on the record and in force" (attemp
   }
 }
 
-test "a correction takes effect once at most, however late it's sent again" (
-  attempts: List<Attempt>,
-) {
-  var state = charts_to_correct(), carried_out = List<Attempt>()
+// Makes the attempts, and after each one resends all that have got OK.
+fn expect_one_turn_each(attempts: [Attempt]) {
+  var state = charts_to_correct(), confirmed = List<Attempt>()
   for attempt in attempts {
     before = attempt.present_value(state)
-    _ = attempt.make(edit state)
-    is_due = before == Value(attempt.from) and not carried_out.has(attempt)
+    reply = attempt.make(edit state)
+    is_due = before == Value(attempt.from) and not confirmed.has(attempt)
     expect attempt.present_value(state) == if is_due { Value(attempt.to) } else { before }
-    if is_due { carried_out.push(attempt) }
+    if reply.starts_with("OK") { confirmed.push_unique(attempt) }
 
-    for earlier in carried_out {
-      value = earlier.present_value(state)
+    for earlier in confirmed {
+      (value, entries) = (earlier.present_value(state), state.history.size())
       _ = earlier.make(edit state)
-      expect earlier.present_value(state) == value
+      expect earlier.present_value(state) == value and state.history.size() == entries
     }
   }
+}
+
+test "a correction that got OK changes nothing, however late it's sent again" (
+  attempts: List<Attempt>,
+) {
+  expect_one_turn_each(attempts)
+}
+
+test "when engineers go back and forth over one result, no resend changes it" (
+  attempts: List<Attempt>,
+) {
+  expect_one_turn_each(attempts.map(attempt => {
+    is_up = attempt.from <= attempt.to
+    Attempt {
+      ..attempt,
+      is_on_m: true,
+      number: 1,
+      from: if is_up { 1 } else { 2 },
+      to: if is_up { 2 } else { 1 },
+    }
+  }))
 }

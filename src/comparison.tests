@@ -97,7 +97,7 @@ fn Machine.draw_resend(self, edit rng: random.Rng) -> Step? {
 }
 
 // Takes a step in the model. Returns the request that should do the same, and its reply.
-fn take_step(edit model: Model, step: Step, role: Role) -> (Text, Text) {
+fn take_step(edit model: Model, step: Step, role: Role, by: Name = "ann") -> (Text, Text) {
   name = copy model.name
   match step {
     :record(first, values) => (
@@ -106,7 +106,7 @@ fn take_step(edit model: Model, step: Step, role: Role) -> (Text, Text) {
     )
     :correct(number, from, to) => (
       "CORRECT {name} {number} {decimal(from)} {decimal(to)} typo",
-      model.correct(number, from, to),
+      model.correct(number, from, to, by),
     )
     :recalibrate(number) => ("RECALIBRATE {name} {number} service", model.recalibrate(number))
     :approve(first, last, without) => {
@@ -351,7 +351,7 @@ type Few = Int where 1 <= it <= 4
 type Crowded = Int where 1 <= it <= 8
 
 type Move =
-  | set(number: Crowded, value: Few)
+  | set(number: Crowded, value: Few, is_by_both: Bool)
   | recalibrate(number: Crowded)
   | acknowledge(first: Few, last: Few, latest: Crowded, is_by_ann: Bool)
   | resend_acknowledgements
@@ -362,14 +362,25 @@ test "on a crowded chart, the episodes and the open findings are the model's aft
   set_time_limit(120s)
   var state = State {}, model = Model("m", 2, 0, million), sent = List<Acknowledgement>()
   expect send(edit state, "CHART m 2 0 1") == "OK"
-  start: List<Move> = [:set(5, 2), :set(1, 2), :set(6, 2), :set(2, 2), :acknowledge(1, 4, 4, true)]
+  start: List<Move> = [
+    :set(5, 2, false),
+    :set(1, 2, false),
+    :set(6, 2, false),
+    :set(2, 2, false),
+    :acknowledge(1, 4, 4, true),
+  ]
   for move in start + moves {
     model.now += 1s
     match move {
-      :set(number, value) => step_in_both(edit model, edit state, match model.values.get(number) {
-        some(present) => :correct(number, present, value * million)
-        none => :record(number, [value * million])
-      })
+      :set(number, value, is_by_both) => {
+        step: Step = match model.values.get(number) {
+          some(present) => :correct(number, present, value * million)
+          none => :record(number, [value * million])
+        }
+
+        step_in_both(edit model, edit state, step)
+        if is_by_both { step_in_both(edit model, edit state, step, by: "bo") }
+      }
       :recalibrate(number) => step_in_both(edit model, edit state, :recalibrate(number))
       :acknowledge(first, last, latest, is_by_ann) => {
         request = Acknowledgement { first, last, latest, by: if is_by_ann { "ann" } else { "bo" } }
@@ -385,9 +396,9 @@ test "on a crowded chart, the episodes and the open findings are the model's aft
   }
 }
 
-fn step_in_both(edit model: Model, edit state: State, step: Step) {
-  (request, reply) = take_step(edit model, step, :engineer)
-  expect send(edit state, request, model.now) == reply
+fn step_in_both(edit model: Model, edit state: State, step: Step, by: Name = "ann") {
+  (request, reply) = take_step(edit model, step, :engineer, by)
+  expect send(edit state, request, model.now, by) == reply
 }
 
 // What has happened to a batch. A spoiled one has a wild last result, and a short one lacks it.

@@ -36,6 +36,7 @@ pub type Model {
   pub readonly values: Map<Int, Int> = Map(),
   pub readonly history: List<Text> = [],
   pub now: Moment = Moment.epoch(),
+  confirmed_corrections: Set<(Text, Int, Int, Int)> = Set(),
   recalibrations: List<Int> = [],
   bands: List<Band> = [],
   reports: List<Report> = [],
@@ -156,15 +157,18 @@ pub fn Model.record(edit self, first: Int, values: [Int], is_by_rig: Bool) -> Te
   @settle()
 }
 
-pub fn Model.correct(edit self, number: Int, from: Int, to: Int) -> Text {
+pub fn Model.correct(edit self, number: Int, from: Int, to: Int, by: Text) -> Text {
   value = @values.get(number) else return "ERR no_result"
   event = "corrected result={number} from={decimal(from)} to={decimal(to)} note=typo"
-  is_on_record = @history.any(entry => entry.ends_with(event))
-  if value == to and (from == to or is_on_record) { return @settle() }
-  if value != from { return "ERR stale_value" }
-  if is_on_record { return "ERR superseded" }
-  @values[number] = to
-  @log(event)
+  is_done = value == to and (from == to or @history.any(entry => entry.ends_with(event)))
+  if not is_done {
+    if value != from { return "ERR stale_value" }
+    if @confirmed_corrections.has((by, number, from, to)) { return "ERR superseded" }
+    @values[number] = to
+    @log(event, by)
+  }
+
+  @confirmed_corrections.add((by, number, from, to))
   @settle()
 }
 
