@@ -19,6 +19,7 @@
 13. RESULT and STATUS don't slow down as an episode grows.
 14. A baseline's limits are worked out from exactly those batches of its period that weren't left out.
 15. Leaving a batch out of a baseline doesn't hide it. It's charted and judged like any other.
+16. A CORRECT that got OK changes nothing when the same engineer sends it again.
 
 ## Other rules
 - With a batch size of 5, results 1 to 5 are batch 1. A batch is charted once all of its results have arrived, and until then it interrupts a run or a trend. A missing result may yet arrive, so there's no way to mark it as lost.
@@ -38,7 +39,7 @@
 - A line gets `ERR too_far_ahead` only if nothing else is wrong with it.
 - A rig that resends a result's original value gets OK, and doesn't undo a correction. One that sends another value gets `ERR conflict`, since only an engineer may correct a result.
 - A CORRECT whose result has the new value already gets OK only if the history has a correction of that result with both values, or if the two values are equal.
-- A CORRECT takes effect once. If it has been undone, the same engineer needs a different note to make it again, and otherwise gets `ERR superseded`.
+- A CORRECT that got OK has had its turn, even if it found its work done and so added nothing to HISTORY. If the old value is back, the same engineer needs a different note to make it again, and otherwise gets `ERR superseded`. Older builds kept no trace of one that found its work done, so those don't count.
 - An APPROVE changes nothing if the chart's latest baseline has the same period, left-out batches and limits. It doesn't name the baseline that it replaces, so a resend makes a new one if another baseline was approved in between, even of the same period, or if a correction means that this period now gives other limits.
 - An ACKNOWLEDGE that finds nothing open isn't recorded, so the same line can take effect later, once a correction has opened a finding again.
 - A finding that a correction has opened stays open if the correction is undone.

@@ -32,7 +32,7 @@ Then connect, as with `nc 127.0.0.1 7000`, and type the lines that follow `>`.
     OK raised=0 withdrawn=1
 
 ## The protocol
-A request is one line of UTF-8, up to 4,096 bytes long. The reply is `OK …` or `ERR word explanation`. A write is confirmed only once it's on disk, and a rejected one changes nothing. After `ERR unavailable` or no reply, it may or may not have been saved, and is safe to send again. The exception is APPROVE, which could replace a colleague's newer baseline, so read BASELINES first. The server closes the connection after that error, a failed sign-in, or a line that's too long or isn't a command.
+A request is one line of UTF-8, up to 4,096 bytes long. The reply is `OK …` or `ERR word explanation`. A write is confirmed only once it's on disk, and a rejected one changes nothing. After `ERR unavailable` or no reply, it may or may not have been saved, and is safe to send again. There are two exceptions. An APPROVE could replace a colleague's newer baseline, so read BASELINES first. An ACKNOWLEDGE that closed nothing isn't remembered, and could close a finding that a correction has opened since, so read the open findings first. The server closes the connection after `ERR unavailable`, a failed sign-in, or a line that's too long or isn't a command.
 
 | Request | What it does |
 |-|-|
@@ -116,12 +116,12 @@ The proofs don't promise that a request gets a reply. They assume that Stet's st
 - A result's value changes only along with a new entry in the history, which names that result and its old and new values.
 - A correction or a recalibration that's entered in the history was carried out.
 
-**Proved of every command:** only APPROVE adds limits, only RECALIBRATE adds a recalibration, and only CORRECT changes a value. So new results never bring new limits. ACKNOWLEDGE changes no result, limit or verdict, and raises or withdraws no finding.
+**Proved of every command:** only APPROVE adds limits, only RECALIBRATE adds a recalibration, and only CORRECT changes a value. So new results never bring new limits. ACKNOWLEDGE changes no result, limit or verdict, and raises or withdraws no finding. A CORRECT that gets OK is remembered for good, and changes nothing when the same engineer sends it again. That this also goes for one which an older build entered in the history is only tested.
 
 **Proved of one step in a request.** That each step is run, and is given the right input, is only tested unless it says otherwise here.
 - **Who may do what.** A rig can only send results and ask for a status, and every command is run with its sender's role and name. Finding those from a token is only tested. So is that the history shows the right name, except for an acknowledgement.
 - **Skipping ahead.** A rig's line is refused, and saves and raises nothing, if it begins more than 1,000 above its chart's highest stored result, or above 1,000 on an empty chart. That no other line gets `ERR too_far_ahead` is only tested, and so is that a confirmed line gets OK whoever sends it again.
-- **Saving results.** Each result of a line is stored under its own number, as it was sent, and no earlier result changes. This step refuses a line only if one of its results was already sent with another value. A correction changes only the result that it names, and only if `old` is its present value. Recognizing a correction that's sent again is only tested.
+- **Saving results.** Each result of a line is stored under its own number, as it was sent, and no earlier result changes. This step refuses a line only if one of its results was already sent with another value. A correction changes only the result that it names, and only if `old` is its present value. Which reply a correction gets when it's sent again is only tested.
 - **A batch's figures.** Its range is exact, and its mean is the exact one rounded to six places, with a half going to the even digit.
 - **Limits.** The center is the mean of the batches' means. The mean limits are A2 times their mean range on each side of it, and the range limits are D3 and D4 times that range. Each step is rounded as a batch's mean is, and none can overflow. A period is refused as flat exactly when its mean limits would have no width. That A2, D3 and D4 have their textbook values is only tested.
 - **A baseline's batches.** An approval's limits come from the present values of exactly those batches of its period that it doesn't leave out, and all of those are complete. The baseline is saved with that period and list, unless it's the latest already. A left-out batch never causes `ERR incomplete_period`. Which periods get `ERR bad_period` is only tested. So is `starts`, and with it that new limits take over as soon as they should.

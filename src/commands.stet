@@ -1,6 +1,7 @@
 // The commands that write. Each one edits a draft of the State, which is discarded if the command
 // is rejected. A client that lost the reply may send one again, which changes nothing, unless it's
-// an approval and the chart's latest baseline or the period's values have changed in between.
+// an approval and the chart's latest baseline or the period's values have changed in between, or an
+// acknowledgement that closed nothing the first time.
 import ./access { Role }
 import ./batches { Batch, Reading }
 import ./charts { Chart, Period }
@@ -11,7 +12,7 @@ import ./protocol { Command }
 import ./queries
 import ./rejection { Rejection }
 import ./review { Tally, update_findings }
-import ./state { Baseline, BatchKey, State }
+import ./state { Baseline, BatchKey, State, correction_key }
 import ./statistics { Sample }
 import ./units { BatchNumber, Name, ResultNumber, Value, max_number }
 
@@ -38,6 +39,14 @@ pub fn run(edit state: State, command: Command, role: Role, stamp: Stamp) -> Tex
   claim if command is :acknowledge(_, _) {
     state.batches.contents() == (old state).batches.contents()
       and state.findings.contents() == (old state).findings.contents()
+  }
+
+  // **A correction has one turn.** One that gets OK is remembered, and one that's remembered
+  // changes nothing.
+  claim if command is :correct(name, correction) {
+    key = correction_key(name, stamp.by, correction)
+    (fails or state.confirmed_corrections.row(key) is not none)
+      and ((old state).confirmed_corrections.row(key) is none or identical(state, old state))
   }
 
   // **A rig can't leap ahead.** Its line is refused, and saves and raises nothing, unless it begins
@@ -154,6 +163,10 @@ fn correct(edit state: State, name: Name, correction: Correction, stamp: Stamp) 
   (number, position) = (chart.batch_of(result_number), chart.position_of(result_number))
   var batch = state.batches.get((name, number)) else fail Rejection.no_result
 
+  key = correction_key(name, stamp.by, correction)
+  was_confirmed = state.confirmed_corrections.has(key)
+  if not was_confirmed { state.confirmed_corrections.insert(key, stamp.at) }
+
   // The new value alone doesn't show that this was done, since another result may have it too.
   earlier = state.corrections_of(name, result_number)
   is_done = from == to or earlier.any(entry => entry.changed(from, to))
@@ -161,10 +174,11 @@ fn correct(edit state: State, name: Name, correction: Correction, stamp: Stamp) 
 
   batch.correct(position, from, to)
 
-  // If the old value is back, someone has reversed this very request, and a resend mustn't win.
-  if earlier.any(entry => entry.stamp.by == stamp.by and entry.event == :corrected(correction)) {
-    fail Rejection.superseded
-  }
+  // If the old value is back, someone has reversed this very request, and a resend mustn't win. A
+  // correction that's older than `confirmed_corrections` is only in the history.
+  was_made =
+    earlier.any(entry => entry.stamp.by == stamp.by and entry.event == :corrected(correction))
+  if was_confirmed or was_made { fail Rejection.superseded }
 
   state.batches.put((name, number), batch)
   entry = state.add_entry(name, Entry { stamp, event: :corrected(correction) })

@@ -229,3 +229,10 @@ test "when engineers go back and forth over one result, no resend changes it" (
     }
   }))
 }
+
+test "a correction that only the history has, as in older data, has had its turn too" {
+  var state =
+    state_after(["CHART m 2 0 9", "RESULT m 1 1", "CORRECT m 1 1 2 typo", "CORRECT m 1 2 1 no"])
+  state.confirmed_corrections.clear()
+  expect send(edit state, "CORRECT m 1 1 2 typo") == "ERR superseded"
+}

@@ -339,6 +339,24 @@ test "a correction that found its work done doesn't undo a later reversal, even 
   })
 }
 
+test "whatever fails, neither of two engineers who got OK for one correction can make it again" {
+  with_server(() => {
+    set_up_chart()
+    sign_in("bo", "bo")
+    (names, request) = (["ann", "bo"], "CORRECT m 2 1 2 typo")
+    replies = simulate(() => tasks.map(names, name => send(name, request)))
+    let_writes_finish()
+
+    for name in names { sign_in("{name}-again", name) }
+    reversal = send("ann-again", "CORRECT m 2 2 1 it was right")
+    for i, name in names {
+      if not replies[i].starts_with("OK") { continue }
+      expect reversal == "OK raised=0 withdrawn=0"
+      expect send("{name}-again", request).starts_with("ERR superseded ")
+    }
+  })
+}
+
 const too_far_ahead = "ERR too_far_ahead a rig may begin at most 1000 above last-result, but an engineer can send this result"
 
 test "a rig's wild result number doesn't hold up new limits" {

@@ -5,12 +5,12 @@ import ./audit
 import ./batches { Batch }
 import ./charts { Chart, Period }
 import ./findings { Filter, Finding }
-import ./history { Acknowledgement, Entry }
+import ./history { Acknowledgement, Correction, Entry }
 import ./limits { Limits }
 import ./patterns { longest_pattern }
 import ./rejection { Rejection }
 import ./spans { Span }
-import ./units { BatchNumber, Name, ResultNumber }
+import ./units { BatchNumber, Name, Note, ResultNumber }
 
 pub type BatchKey = (Name, BatchNumber)
 
@@ -67,6 +67,14 @@ pub EntryIndexes is store.Indexes<EntryKey, Entry> {
   }
 }
 
+// A CORRECT is a resend of another if they have the same key.
+pub type CorrectionKey = (Name, Name, ResultNumber, Int, Int, Note)
+
+pub fn correction_key(name: Name, by: Name, correction: Correction) -> CorrectionKey {
+  Correction { result_number, from, to, reason } = correction
+  (name, by, result_number, from.units, to.units, reason)
+}
+
 // Standing findings that one entry in the history acknowledged, and how many are out of spec.
 pub data Mark { findings: Span, entry: Int, out_of_spec: Size }
 
@@ -89,6 +97,8 @@ pub type State {
   pub recalibrations: store.Table<(Name, ResultNumber), Int> = store.Table(),
   pub findings: store.Table<FindingKey, Finding, store.OnDisk, FindingIndexes> = store.Table(),
   pub history: store.Table<EntryKey, Entry, store.OnDisk, EntryIndexes> = store.Table(),
+  // When each CORRECT first got OK, even if it found its work done and so isn't in the history.
+  pub confirmed_corrections: store.Table<CorrectionKey, Moment, store.OnDisk> = store.Table(),
   // A mark has the key of its last finding, and no two overlap.
   pub marks: store.Table<FindingKey, Mark, store.OnDisk, MarkIndexes> = store.Table(),
 }
@@ -127,6 +137,12 @@ pub State is saved_state.Stored {
     history_is_fixed = after.history.all_old_rows(before.history, _ => false)
     kept_history = tx.keeps_rule("the history is never rewritten", history_is_fixed)
     proved require kept_history
+
+    confirmations_are_fixed =
+      after.confirmed_corrections.all_old_rows(before.confirmed_corrections, _ => false)
+    kept_confirmations =
+      tx.keeps_rule("a confirmed correction is never forgotten", confirmations_are_fixed)
+    proved require kept_confirmations
 
     baselines_are_fixed = after.baselines.all_old_rows(before.baselines, _ => false)
     kept_baselines =

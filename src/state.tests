@@ -2,7 +2,7 @@
 import ./charts { Specification }
 import ./findings { Trigger }
 import ./helpers { batches_with_means, send, state_after, steady_chart, steady_start }
-import ./history { Correction, Event, Recalibration, Stamp }
+import ./history { Event, Recalibration, Stamp }
 import ./units { BatchSize, Value }
 
 // Returns the rule that an edit breaks, or "" if there's none. The chart has 30 batches and a
@@ -294,6 +294,12 @@ test "charts, recalibrations and the history can't be removed" {
   expect rule_broken_by(state => state.recalibrations.remove(("m", 5)))
     .contains("a recalibration is")
   expect rule_broken_by(state => state.history.remove(("m", 1))).contains("history")
+}
+
+test "a confirmed correction can't be forgotten" {
+  expect rule_broken_by(state => {
+    state.confirmed_corrections.remove(state.confirmed_corrections.all().keys()[0])
+  }).contains("never forgotten")
 }
 
 // Results 1 to 8 are out of spec, as findings 1 to 8. Entry 2 acknowledged findings 1 to 4, entry 3
