@@ -782,3 +782,30 @@ test "whatever fails, a baseline is saved with its left-out batches or not at al
     expect send("after", request) == "OK raised=0 withdrawn=0 {baseline}"
   })
 }
+
+test "correcting a spoiled value marks its baseline as outdated, until it's approved again" {
+  with_server(() => {
+    sign_in("before", "ann")
+    results = "RESULT q 1{" -1 1".repeat(8)} -30 30{" -1 1".repeat(12)}"
+    for request in ["CHART q 2 -100 100", results, "APPROVE q 1 21"] {
+      expect send("before", request).starts_with("OK")
+    }
+
+    expect send("before", "CORRECT q 17 -30 -1 typo")
+      == "OK raised=1 withdrawn=0 outdated-baseline=1"
+    expect send("before", "CORRECT q 18 30 1 typo") == "OK raised=0 withdrawn=2 outdated-baseline=1"
+
+    power_loss()
+    start([])
+    sign_in("ann", "ann")
+    expect send("ann", "CORRECT q 18 30 1 typo") == "OK raised=0 withdrawn=0 outdated-baseline=1"
+    expect send("ann", "RESULT q 43{" 4 6".repeat(5)}") == "OK raised=0 withdrawn=0"
+    for request in ["STATUS q", "CHARTS"] {
+      expect send("ann", request).ends_with(" open-out-of-spec=0 outdated-baseline=1")
+    }
+
+    expect send("ann", "APPROVE q 1 21")
+      == "OK raised=0 withdrawn=0 baseline=2 period=1..21 starts=27 {usual_limits}"
+    expect send("ann", "STATUS q").ends_with(" open-out-of-spec=0")
+  })
+}
