@@ -163,6 +163,7 @@ fn expect_same(edit model: Model, edit state: State) -> List<Text> {
   expect listing(edit state, "FINDINGS {name} open") == open
   expect send(edit state, "STATUS {name}").ends_with(
     " open={open.size} open-out-of-spec={open.count(head => field(head, 2) == "out-of-spec")}"
+      + model.outdated_field()
   )
   expect_same_episodes(model, edit state, heads)
   heads
@@ -260,6 +261,7 @@ fn compare_with_model(seed: Int, sizes: (Int, Int)) -> Set<Text> {
       if head.contains(" acknowledged=") { seen.add("acknowledged") }
     }
 
+    if reply.contains(" outdated-baseline=") { seen.add("outdated") }
     if reply.contains(" without=") { seen.add("left out") }
     if reply.starts_with("ERR") {
       seen.add(reply)
@@ -290,6 +292,7 @@ test "the findings are just the model's, over runs that reach every trigger and 
     "left out",
     "mean-above-limit",
     "mean-below-limit",
+    "outdated",
     "range-above-limit",
     "range-below-limit",
     "result-out-of-spec",
@@ -451,4 +454,42 @@ test "with spoiled and missing results, the baselines and the findings are the m
 
   for step in late { step_in_both(edit model, edit state, step) }
   _ = expect_same(edit model, edit state)
+}
+
+// How far a correction moves a value, in millionths. The smallest are lost in the rounding, unless
+// they add up.
+table Nudge | size: Int {
+  tiny      | 1
+  small     | 25
+  large     | 3_000_000
+}
+
+type Revision = nudge(batch: Early, by: Nudge) | undo | approve(first: Few, without: Early)
+
+test "a baseline is outdated just when the model's is, through corrections, reversals and approvals" (
+  size: BatchSize,
+  revisions: [Revision; 12],
+) {
+  set_time_limit(120s)
+  var state = State {}, model = Model("m", size, -10 * million, 10 * million)
+  expect send(edit state, "CHART m {size} -10 10") == "OK"
+  step_in_both(edit model, edit state, :record(1, List.filled_by(28 * size, i => i % 2 * million)))
+  step_in_both(edit model, edit state, :approve(2, 27, [3]))
+
+  var reversals = List<Step>()
+  for turn, revision in revisions {
+    step: Step = match revision {
+      :nudge(batch, nudge) => {
+        number = if turn % 2 == 0 { batch * size } else { (batch - 1) * size + 1 }
+        value = model.values.get(number) else panic("every batch is complete")
+        reversals.push(:correct(number, value + nudge.size, value))
+        :correct(number, value, value + nudge.size)
+      }
+      :undo => reversals.pop() else continue
+      :approve(first, without) => :approve(first, first + 23, [without])
+    }
+
+    step_in_both(edit model, edit state, step)
+    _ = expect_same(edit model, edit state)
+  }
 }

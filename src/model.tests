@@ -169,7 +169,7 @@ pub fn Model.correct(edit self, number: Int, from: Int, to: Int, by: Text) -> Te
   }
 
   @confirmed_corrections.add((by, number, from, to))
-  @settle()
+  "{@settle()}{@outdated_field()}"
 }
 
 pub fn Model.recalibrate(edit self, number: Int) -> Text {
@@ -179,19 +179,15 @@ pub fn Model.recalibrate(edit self, number: Int) -> Text {
   @settle()
 }
 
-pub fn Model.approve(edit self, first: Int, last: Int, without: [Int]) -> Text {
-  left_out = Set.of(without)
-  count = last - first + 1 - left_out.size
-  if count < 20 or last - first > 999 or without.any(batch => batch < first or batch > last) {
-    return "ERR bad_period"
-  }
-
-  var means = 0, ranges = 0, starts = first
+// Returns the band that approving this period would add, or none if the period is incomplete.
+fn Model.next_band(self, first: Int, last: Int, left_out: Set<Int>) -> Band? {
+  var means = 0, ranges = 0, count = 0, starts = first
   for batch in first..=last {
     if left_out.has(batch) { continue }
-    (mean, range) = @figures(batch) else return "ERR incomplete_period"
+    (mean, range) = try @figures(batch)
     means += mean
     ranges += range
+    count += 1
   }
 
   if not @bands.is_empty() {
@@ -201,7 +197,7 @@ pub fn Model.approve(edit self, first: Int, last: Int, without: [Int]) -> Text {
   }
 
   mean_range = divide(ranges, count)
-  band = Band {
+  Band {
     number: @bands.size + 1,
     period: (first, last),
     left_out,
@@ -211,7 +207,16 @@ pub fn Model.approve(edit self, first: Int, last: Int, without: [Int]) -> Text {
     least_range: divide(mean_range * d3[@size - 2], 1000),
     most_range: divide(mean_range * d4[@size - 2], 1000),
   }
+}
 
+pub fn Model.approve(edit self, first: Int, last: Int, without: [Int]) -> Text {
+  left_out = Set.of(without)
+  count = last - first + 1 - left_out.size
+  if count < 20 or last - first > 999 or without.any(batch => batch < first or batch > last) {
+    return "ERR bad_period"
+  }
+
+  band = @next_band(first, last, left_out) else return "ERR incomplete_period"
   if band.margin == 0 { return "ERR flat_baseline" }
   if @bands.last() is some(latest)
       and latest.period == band.period
@@ -295,6 +300,15 @@ fn Band.line(self) -> Text {
   }
 
   line
+}
+
+// Returns what ends the chart's status and an OK to a correction.
+pub fn Model.outdated_field(self) -> Text {
+  latest = @bands.last() else return ""
+  again =
+    @next_band(latest.period.0, latest.period.1, latest.left_out) else panic("it was complete")
+  if again.margin != 0 and again.limits() == latest.limits() { return "" }
+  " outdated-baseline={latest.number}"
 }
 
 pub fn Model.baselines(self) -> List<Text> { @bands.map(band => band.line()) }
