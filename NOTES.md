@@ -1,8 +1,5 @@
 # Notes
 
-## Open question
-- A baseline that's approved again without a spoiled batch "takes the place of the spoiled one". Should it also judge again the batches that the spoiled one has judged? That would break rule 1, so today it doesn't. Like any later baseline, it starts after the highest complete batch, so before that, drift that the spoiled limits missed stays unreported, and the findings that they raised still stand.
-
 ## Rules that must always hold
 1. Approved limits never move. No later result, correction or baseline changes the limits that a batch was judged by.
 2. A run or a trend never spans a recorded recalibration, even one that's recorded late.
@@ -20,6 +17,7 @@
 14. A baseline's limits are worked out from exactly those batches of its period that weren't left out.
 15. Leaving a batch out of a baseline doesn't hide it. It's charted and judged like any other.
 16. A CORRECT that got OK changes nothing when the same engineer sends it again.
+17. STATUS has `outdated-baseline` exactly when the latest limits aren't those that their batches' present values give.
 
 ## Other rules
 - With a batch size of 5, results 1 to 5 are batch 1. A batch is charted once all of its results have arrived, and until then it interrupts a run or a trend. A missing result may yet arrive, so there's no way to mark it as lost.

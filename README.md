@@ -76,6 +76,14 @@ After `without`, list the batches that shouldn't count toward the limits, in any
 
 If you spot a spoiled batch after approving its period, approve the period again without it. The new baseline takes over at `starts`, which is after the highest complete batch. **Earlier batches keep the spoiled limits,** since approved limits never move. Their findings still stand, and none is added, so read them in BATCHES for what the new limits would have caught.
 
+### Outdated baselines
+Approved limits never move, even if you correct a value that they came from. A chart's latest baseline is outdated whenever approving its period again, with the same batches left out, would give other limits or `ERR flat_baseline`. While it is, `outdated-baseline=` and its number end the chart's line in STATUS and CHARTS, and every OK to a CORRECT on that chart.
+
+    > CORRECT m 17 -30 -1 typo
+    OK raised=1 withdrawn=0 outdated-baseline=1
+
+An outdated baseline judges batches as before, so approve its period again, or another if it's now flat. The new limits judge only from `starts`.
+
 ### Episodes and acknowledging
 A finding covers the batches that hold its results, complete or not. An episode is a longest stretch of consecutive batches that standing findings cover, whatever their triggers. A recalibration cuts it just before the batch that holds the recalibration's result. So results, corrections and recalibrations may join, split or remove episodes, but acknowledging never does.
 
@@ -125,6 +133,7 @@ The proofs don't promise that a request gets a reply. They assume that Stet's st
 - **A batch's figures.** Its range is exact, and its mean is the exact one rounded to six places, with a half going to the even digit.
 - **Limits.** The center is the mean of the batches' means. The mean limits are A2 times their mean range on each side of it, and the range limits are D3 and D4 times that range. Each step is rounded as a batch's mean is, and none can overflow. A period is refused as flat exactly when its mean limits would have no width. That A2, D3 and D4 have their textbook values is only tested.
 - **A baseline's batches.** An approval's limits come from the present values of exactly those batches of its period that it doesn't leave out, and all of those are complete. The baseline is saved with that period and list, unless it's the latest already. A left-out batch never causes `ERR incomplete_period`. Which periods get `ERR bad_period` is only tested. So is `starts`, and with it that new limits take over as soon as they should.
+- **Outdated baselines.** A baseline is found to be outdated exactly when its limits aren't those that the present values of its kept batches give. That replies show this for the latest baseline is only tested.
 - **Patterns.** The search at a batch finds every pattern that ends there, and makes none up. Only complete batches that have limits count, and no run or trend spans a recalibration. A pattern lists exactly the present values of its batches. The search also finds exactly those of the batch's results that are outside the specification, even if it's incomplete or has no limits. Looking up which baseline judges a batch is only tested. That the right batches are searched, and that what's found is saved, is checked on every write.
 - **Verdicts.** A finding's verdict is "out-of-spec" exactly when one of its values is outside the specification. That it goes by its own chart's specification is checked on every write.
 - **Recording an acknowledgement.** One that closes any findings adds just one entry to the history, with its sender, its request and how many it closed. Any other saves nothing. That it closes only findings that it names is checked on every write. That it misses none, and that they stay closed until their values change, is only tested.
@@ -148,6 +157,7 @@ The proofs don't promise that a request gets a reply. They assume that Stet's st
 ## The source
 - **main**, **talk**, **access** and **protocol** start the server, and read, authorize and parse each request.
 - **commands** and **queries** carry requests out, and **review** brings the findings up to date after each write.
+- **baselines** reads a period's present values, to approve it or to see whether its limits are outdated.
 - **episodes** groups the findings as they're read. **marks** keeps track of which are acknowledged, as **spans** of their numbers.
 - **statistics**, **limits** and **patterns** are the control chart's rules, on plain values.
 - **state** has the stored tables, and the rules that every write has to keep. **audit** has the checks that compare one table with another. The other modules declare what's in the tables.

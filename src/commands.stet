@@ -3,17 +3,17 @@
 // an approval and the chart's latest baseline or the period's values have changed in between, or an
 // acknowledgement that closed nothing the first time.
 import ./access { Role }
+import ./baselines { kept_batches, kept_samples, samples_of }
 import ./batches { Batch, Reading }
 import ./charts { Chart, Period }
 import ./history { Acknowledgement, Correction, Entry, Recalibration, Stamp }
-import ./limits { Limits, max_baseline_batches, min_baseline_batches }
+import ./limits { Limits }
 import ./marks
 import ./protocol { Command }
 import ./queries
 import ./rejection { Rejection }
 import ./review { Tally, update_findings }
 import ./state { Baseline, BatchKey, State, correction_key }
-import ./statistics { Sample }
 import ./units { BatchNumber, Name, ResultNumber, Value, max_number }
 
 // A first baseline reviews all the batches since its start in one change, which other writers wait
@@ -65,7 +65,10 @@ pub fn run(edit state: State, command: Command, role: Role, stamp: Stamp) -> Tex
       (baseline, tally) = approve(edit state, name, period, left_out, stamp)
       "{reply(tally)} {queries.baseline_line(baseline)}"
     }
-    :correct(name, correction) => reply(correct(edit state, name, correction, stamp))
+    :correct(name, correction) => {
+      tally = correct(edit state, name, correction, stamp)
+      reply(tally) + queries.outdated_suffix(state, name)
+    }
     :recalibrate(name, recalibration) => reply(recalibrate(edit state, name, recalibration, stamp))
     :acknowledge(name, request) => "OK acknowledged={acknowledge(edit state, name, request, stamp)}"
   }
@@ -291,65 +294,10 @@ fn review_complete_batches(
   update_findings(edit state, name, first, last, now)
 }
 
-// Returns the values of each of the period's batches that isn't left out. No batch may be listed
-// twice.
-fn kept_samples(state: State, name: Name, period: Period, left_out: [BatchNumber]) -> List<Sample> {
-  claim if succeeds {
-    result == samples_of(state, name, kept_batches(period, left_out))
-  }
-
-  // **Every batch that's kept is complete.**
-  claim if succeeds {
-    every number in period.first..period.last + 1 {
-      left_out.has(number) or sample_at(state, name, number) is not none
-    }
-  }
-
-  // **A left-out batch needn't be,** so only one that's kept makes a period incomplete.
-  claim if fails Rejection.incomplete_period {
-    any number in period.first..period.last + 1 {
-      not left_out.has(number) and sample_at(state, name, number) is none
-    }
-  }
-
-  length = period.last - period.first + 1
-  is_valid = length <= max_baseline_batches
-    and length - left_out.size >= min_baseline_batches
-    and left_out.all(number => period.first <= number <= period.last)
-  if not is_valid { fail Rejection.bad_period }
-
-  var samples = List<Sample>()
-  for number in period.first..period.last + 1 {
-    invariant samples == samples_of(
-      state,
-      name,
-      range_list(period.first, number).filter(it => not left_out.has(it)),
-    )
-
-    if left_out.has(number) { continue }
-    sample = state.batches.get((name, number))?.sample() else fail Rejection.incomplete_period
-    samples.push(sample)
-  }
-
-  samples
-}
-
 // ## What's in the stored batches, which only the claims use
 
 spec fn reading_at(state: State, key: BatchKey, position: Int) -> Reading? {
   try (try state.batches.row(key)).slots.get(position)
-}
-
-spec fn sample_at(state: State, name: Name, batch: Int) -> Sample? {
-  (try state.batches.row((name, try BatchNumber.of(batch)))).sample()
-}
-
-spec fn samples_of(state: State, name: Name, batches: [Int]) -> [Sample] {
-  batches.filter_map(batch => sample_at(state, name, batch))
-}
-
-spec fn kept_batches(period: Period, left_out: [BatchNumber]) -> [Int] {
-  range_list(period.first, period.last + 1).filter(it => not left_out.has(it))
 }
 
 spec fn is_within_reach(state: State, name: Name, first: ResultNumber) -> Bool {

@@ -1,4 +1,5 @@
 // The commands that only read.
+import ./baselines
 import ./batches { Batch }
 import ./charts { Chart }
 import ./episodes { Episode }
@@ -90,7 +91,14 @@ fn status_line(state: State, name: Name) -> Text {
     "out-of-spec={state.count_findings(name, :out_of_spec)}",
     "open={marks.count_open(state, name)}",
     "open-out-of-spec={marks.count_open_out_of_spec(state, name)}",
-  ].join(" ")
+  ].join(" ") + outdated_suffix(state, name)
+}
+
+// Returns the field that ends a line while the chart's latest baseline is outdated, or else "".
+pub fn outdated_suffix(state: State, name: Name) -> Text {
+  latest = state.latest_baseline(name) else return ""
+  if not baselines.is_outdated(state, name, state.chart(name), latest) { return "" }
+  " outdated-baseline={latest.number}"
 }
 
 fn batch_line(chart: Chart, number: BatchNumber, batch: Batch) -> Text {
