@@ -809,3 +809,23 @@ test "correcting a spoiled value marks its baseline as outdated, until it's appr
     expect send("ann", "STATUS q").ends_with(" open-out-of-spec=0")
   })
 }
+
+test "a rig that loses every eighth batch raises no run, and sees the missing batches in its status" {
+  with_server(() => {
+    for name in ["ann", "rig"] { sign_in(name, name) }
+    for request in ["CHART t 2 -10 10", "RESULT t 1{" -1 1".repeat(20)}", "APPROVE t 1 20"] {
+      expect send("ann", request).starts_with("OK")
+    }
+
+    for batch in 21..=101 {
+      if batch % 8 == 4 { continue }
+      expect send("rig", "RESULT t {2 * batch - 1} 2 4") == "OK raised=0 withdrawn=0"
+    }
+
+    line =
+      "chart=t batch-size=2 spec=-10..10 last-result=202 complete-batches=91 incomplete-batches=0"
+        + " missing-batches=10 baseline=1 standing=0 out-of-spec=0 open=0 open-out-of-spec=0"
+    expect send("rig", "STATUS t") == "OK {line}"
+    expect send("ann", "CHARTS") == "OK 1\n{line}"
+  })
+}

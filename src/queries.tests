@@ -35,3 +35,18 @@ test "a trend that crosses into a new baseline shows each batch with its own lim
   expect batches.map(line => line.contains(" baseline=2 "))
     == [false, false, false, true, true, true]
 }
+
+test "batches are only missing between the lowest and the highest that have a result" {
+  var state = steady_chart()  // Its batches aren't counted for u.
+  for (line, incomplete, missing) in [
+    ("CHART u 2 -10 10", 0, 0),
+    ("RESULT u 5001 0 0", 0, 0),
+    ("RESULT u 5008 0", 1, 2),
+    ("RESULT u 5003 0", 2, 1),
+    ("RESULT u 1 0 0", 2, 2_500),
+  ] {
+    expect send(edit state, line).starts_with("OK")
+    expect send(edit state, "STATUS u")
+      .contains(" incomplete-batches={incomplete} missing-batches={missing} ")
+  }
+}
