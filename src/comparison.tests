@@ -144,6 +144,7 @@ fn expect_same(edit model: Model, edit state: State) -> List<Text> {
   name = copy model.name
   expect listing(edit state, "BASELINES {name}") == model.baselines()
   expect listing(edit state, "HISTORY {name}") == model.history
+  expect send(edit state, "STATUS {name}").contains(" {model.batch_counts()} ")
 
   // The findings that one request raises may be numbered in any order.
   findings = read_findings(edit state, name)
@@ -336,7 +337,8 @@ test "lines that skip numbers get the model's replies, and anyone can resend a c
     values = List.filled(line.length, if line.is_in_spec { 0 } else { 2 * million })
     (request, reply) = take_step(edit model, :record(first, values), line.role)
     expect send(edit state, request, role: line.role) == reply
-    expect send(edit state, "STATUS {model.name}").contains(" last-result={model.last_result()} ")
+    expect send(edit state, "STATUS {model.name}")
+      .contains(" last-result={model.last_result()} {model.batch_counts()} ")
     if reply.starts_with("OK") { confirmed.push(request) }
   }
 

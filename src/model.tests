@@ -302,6 +302,19 @@ fn Band.line(self) -> Text {
   line
 }
 
+// Every batch from the lowest to the highest that has a result is in just one of these counts.
+pub fn Model.batch_counts(self) -> Text {
+  var arrived = Map<Int, Int>(), complete = 0, incomplete = 0, missing = 0
+  for number, _ in @values { arrived.increment(number.ceil_div(@size)) }
+  batches = arrived.keys().sorted()
+  for i, batch in batches {
+    if arrived.get(batch) == @size { complete += 1 } else { incomplete += 1 }
+    if i > 0 { missing += batch - batches[i - 1] - 1 }
+  }
+
+  "complete-batches={complete} incomplete-batches={incomplete} missing-batches={missing}"
+}
+
 // Returns what ends the chart's status and an OK to a correction.
 pub fn Model.outdated_field(self) -> Text {
   latest = @bands.last() else return ""
