@@ -43,7 +43,7 @@ A request is one line of UTF-8, up to 4,096 bytes long. The reply is `OK …` or
 | `RECALIBRATE chart number note…` | Records that the machine was recalibrated just before that result. |
 | `CORRECT chart number old new note…` | Changes a result's value, on the record. `old` has to be its present value. |
 | `ACKNOWLEDGE chart first last latest note…` | Acknowledges each open finding that lies wholly within batches `first` to `last`, and whose number is at most `latest`. |
-| `STATUS chart` | Shows the chart's settings, its highest result number and its counts. `standing` and `out-of-spec` include acknowledged findings, and `open` and `open-out-of-spec` don't. |
+| `STATUS chart` | Shows the chart's settings, its highest result number and its counts. `standing` and `out-of-spec` include acknowledged findings, and `open` and `open-out-of-spec` don't. See below for `missing-batches` and `outdated-baseline`. |
 
 The rest reply with `OK n` and then n lines. Apart from FINDING, they give 100 at most, so pass the last number or name as `after` to get more.
 
@@ -112,7 +112,7 @@ NOTES.md has the finer rules.
 
 ## Before you trust a chart
 - **A rig can write to the wrong chart.** Any rig may write to any chart, since rigs move between machines, and a result doesn't record who sent it. A rig with the wrong chart's name has its results charted as that machine's. It also takes those result numbers, so the machine's own rig gets `ERR conflict` when it sends other values for them.
-- **Missing results can hide a shift.** A batch that lacks a result isn't held against the limits, and it interrupts runs and trends. So if a rig loses a result in every eighth batch, a shift that stays inside the limits never raises a run. To find them, read `incomplete-batches` in STATUS, and look for `?` in BATCHES. Neither shows a batch that has no results at all, so also look for gaps in the batch numbers that BATCHES lists, and compare `last-result` with the rig's own counter.
+- **Missing results can hide a shift.** A batch that lacks a result isn't held against the limits, and it interrupts runs and trends. So if a rig loses a result in every eighth batch, a shift that stays inside the limits never raises a run. To find them, read `incomplete-batches` in STATUS, and look for `?` in BATCHES. A batch that has no results at all does the same, and is counted in `missing-batches`. That only counts between the chart's lowest and highest batches that have any. A rig may join with a high counter, so **batches that were lost below the lowest don't show,** and neither do those above the highest. Compare the first batch in BATCHES, and `last-result`, with the rig's own counter.
 - **A correction that lands between your reading and your acknowledging goes unnoticed.** `latest` keeps out findings that were raised since you read, but one whose values were corrected keeps its number. It's acknowledged with its new values, even if it's now out of spec. To be sure, look in HISTORY for corrections just before your entry.
 - **A first baseline has to begin within the latest 2,500 batches,** or APPROVE gets `ERR old_period`. That counts the batches that have any result, up to the highest complete one. You can approve an older period as a second baseline, but then it never judges the batches that are already complete, so drift among those can be missed.
 

@@ -86,6 +86,7 @@ fn status_line(state: State, name: Name) -> Text {
     "last-result={state.last_result(name, chart)}",
     "complete-batches={complete}",
     "incomplete-batches={state.batches.count_under(name) - complete}",
+    "missing-batches={state.count_missing_batches(name)}",
     "baseline={state.latest_baseline(name).map(baseline => "{baseline.number}") else "none"}",
     "standing={state.count_findings(name, :standing)}",
     "out-of-spec={state.count_findings(name, :out_of_spec)}",

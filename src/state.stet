@@ -244,6 +244,13 @@ pub spec fn State.has_result(self, name: Name, chart: Chart, number: Int) -> Boo
   }
 }
 
+// Counts the batches that have no results, between the lowest and the highest that have any.
+pub fn State.count_missing_batches(self, name: Name) -> Int {
+  [(_, lowest)] = @batches.all().under(name).limit(1).keys()[..] else return 0
+  highest = @batches.all().under(name).reversed().limit(1).keys()[0].1
+  highest - lowest + 1 - @batches.count_under(name)
+}
+
 // Returns 0 if no batch is complete.
 pub fn State.last_complete_batch(self, name: Name) -> Int {
   keys = @batches.all_with_key(it => it.complete, name).reversed().limit(1).keys()
