@@ -1,0 +1,44 @@
+# Starts the built server and talks to it, for the scripts in test/ and slow/. PROGRAM is its path,
+# and PORT is a free port.
+import os
+import socket
+import subprocess
+import time
+
+PROGRAM, PORT = os.environ["PROGRAM"], int(os.environ["PORT"])
+ENGINEER, RIG = "the-secret-token-of-ann", "the-secret-token-of-rig"
+LISTINGS = (
+    "CHARTS", "BATCHES", "BASELINES", "FINDINGS", "FINDING", "EPISODES", "EPISODE", "HISTORY"
+)
+
+
+def start_server(data="data"):
+    server = subprocess.Popen(
+        [PROGRAM, "--listen", f"127.0.0.1:{PORT}", "--data", data, "--engineer", "ann"],
+        env={**os.environ, "TOKENS": f"ann:{ENGINEER},rig:{RIG}"},
+        stdout=subprocess.PIPE,
+    )
+    assert server.stdout.readline().startswith(b"listening"), "the server didn't start"
+    return server
+
+
+class Client:
+    def __init__(self, token, timeout=60):
+        self.stream = socket.create_connection(("127.0.0.1", PORT), timeout).makefile("rw")
+        self.ask(f"AUTH {token}")
+
+    # Returns a listing's lines, or else the reply, which has to be OK.
+    def ask(self, request):
+        self.stream.write(request + "\n")
+        self.stream.flush()
+        reply = self.stream.readline().strip()
+        assert reply.startswith("OK"), f"{request[:40]} gave {reply!r}"
+        if request.split()[0] not in LISTINGS:
+            return reply
+        return [self.stream.readline() for _ in range(int(reply.split()[1]))]
+
+    def timed(self, request):
+        start = time.monotonic()
+        reply = self.ask(request)
+        print(f"{time.monotonic() - start:6.3f} s  {request[:30]}")
+        return reply
