@@ -210,6 +210,9 @@ fn acknowledge(edit state: State, name: Name, request: Acknowledgement, stamp: S
     identical(state, old state)
   }
 
+  // **It adds few enough rows for one change,** however its findings are numbered.
+  claim state.marks.count_in(:all) <= (old state).marks.count_in(:all) + 5_000
+
   chart = state.chart(name)
   if not state.findings.has((name, request.latest)) { fail Rejection.no_finding }
 
