@@ -13,11 +13,13 @@
 10. A standing finding is open unless a recorded acknowledgement took it in after it was raised and after its values last changed.
 11. Acknowledging changes no result, limit or verdict, and never affects which findings are raised or withdrawn, or where an episode begins and ends.
 12. An acknowledgement is saved whole or not at all, however many findings it takes in, with one entry in the history. One that's in the history never takes effect again.
-13. RESULT and STATUS don't slow down as an episode grows.
+13. RESULT and STATUS don't slow down as a chart or an episode grows.
 14. A baseline's limits are worked out from exactly those batches of its period that weren't left out.
 15. Leaving a batch out of a baseline doesn't hide it. It's charted and judged like any other.
 16. A CORRECT that got OK changes nothing when the same engineer sends it again.
 17. STATUS has `outdated-baseline` exactly when the latest limits aren't those that their batches' present values give.
+18. An acknowledgement that got OK closed exactly the open findings that it names, however they're numbered, unless it's a resend.
+19. An ACKNOWLEDGE of a million findings goes through whole, however they're numbered and whatever the chart's name, and other writes wait a few seconds at most.
 
 ## Other rules
 - With a batch size of 5, results 1 to 5 are batch 1. A batch is charted once all of its results have arrived, and until then it interrupts a run or a trend. A missing result may yet arrive, so there's no way to mark it as lost.

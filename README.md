@@ -8,6 +8,8 @@ A TCP server that collects numbered measurements from test rigs, groups them int
 
 Everyone in TOKENS is a rig, unless an `--engineer` flag names them. Use random tokens, and a trusted network or a tunnel, since connections aren't encrypted.
 
+The first start on an older build's data may rebuild its indexes before it listens. That takes about 10 seconds for each million findings, and may double the folder's size for a while.
+
 Then connect, as with `nc 127.0.0.1 7000`, and type the lines that follow `>`.
 
     > AUTH a-long-secret-for-ann
@@ -101,7 +103,7 @@ A standing finding is open until it's acknowledged, and a new one is always open
 
 Any range of batches will do, but `latest` has to be a finding that the chart has raised. The reply is `OK acknowledged=0`, and nothing is saved, if no such finding is open, or if HISTORY already has the request with the same engineer, numbers and note. So to close a finding that has opened again, give a new note.
 
-EPISODES and EPISODE read the whole of each episode that they show, and the filter `open` also reads the chart's other open findings. That takes about 3 to 6 seconds for a million findings, and holds up nobody else. Other writes wait for an ACKNOWLEDGE, which takes about a second at most for a million. It can be up to 40 times slower if their numbers alternate with those of findings that it leaves alone, as when two rigs fill distant parts of one chart.
+EPISODES and EPISODE read the whole of each episode that they show, and the filter `open` also reads the chart's other open findings. That takes about 3 to 6 seconds for a million findings, and holds up nobody else. Other writes wait for an ACKNOWLEDGE, which takes up to about two seconds for each million standing findings in its batches, however they're numbered. One change to the store has room for about five million whose numbers alternate with others. More get `ERR unavailable` each time, so acknowledge those in several ranges.
 
 ### Result numbers that skip ahead
 A rig's RESULT gets `ERR too_far_ahead` if its first number is more than 1,000 above the chart's highest result number. That's `last-result` in STATUS, which is 0 on an empty chart. The rest of the line may run on past the limit. An engineer has no such limit. So when a rig really skips, or joins a new chart with a high counter, an engineer sends its next result, and the rig can carry on from there.
@@ -136,14 +138,14 @@ The proofs don't promise that a request gets a reply. They assume that Stet's st
 - **Outdated baselines.** A baseline is found to be outdated exactly when its limits aren't those that the present values of its kept batches give. That replies show this for the latest baseline is only tested.
 - **Patterns.** The search at a batch finds every pattern that ends there, and makes none up. Only complete batches that have limits count, and no run or trend spans a recalibration. A pattern lists exactly the present values of its batches. The search also finds exactly those of the batch's results that are outside the specification, even if it's incomplete or has no limits. Looking up which baseline judges a batch is only tested. That the right batches are searched, and that what's found is saved, is checked on every write.
 - **Verdicts.** A finding's verdict is "out-of-spec" exactly when one of its values is outside the specification. That it goes by its own chart's specification is checked on every write.
-- **Recording an acknowledgement.** One that closes any findings adds just one entry to the history, with its sender, its request and how many it closed. Any other saves nothing. That it closes only findings that it names is checked on every write. That it misses none, and that they stay closed until their values change, is only tested.
+- **Recording an acknowledgement.** One that closes any findings adds just one entry to the history, with its sender, its request and how many it closed. Any other saves nothing. It keeps the closed findings in at most 5,000 new rows, however they're numbered. That one which closes any closes just the open findings that it names is checked on every write. That one which closes none had none to close, and that findings stay closed until their values change, is only tested.
 
 **Checked on every write,** but not proved. A write that breaks one of these rules isn't saved, and gets `ERR unavailable`. The checks share the pattern rules, and the lookups of stored data, with the code that they check, so they could miss a mistake in those.
 - At every batch that the write could affect, the standing findings are just those in the data, once each and with the present values of their results. That includes a batch that a baseline left out.
 - No standing run or trend spans a recalibration, whichever was saved second.
 - A finding is withdrawn only once its pattern is gone, and names a new correction or recalibration among its own results. It keeps the values that it last stood with, and a withdrawal is final.
 - A new finding goes by its chart's specification. No finding is removed, and its trigger, results, batch, specification and time never change.
-- A finding stops being open only by being withdrawn, or by a new acknowledgement in the history that names it and isn't a resend. The entry's count is right.
+- A finding stops being open only by being withdrawn, or by a new acknowledgement in the history that names it and isn't a resend. The entry's count is right, and no finding that it names is left open.
 - A finding that's withdrawn, or whose values change, is no longer acknowledged.
 - A batch that has been judged never gets other limits.
 - Every batch has its chart's batch size.
@@ -151,7 +153,7 @@ The proofs don't promise that a request gets a reply. They assume that Stet's st
 **Only tested:**
 - That valid requests are accepted, and the text of replies. A model that works out every finding from scratch is compared with two charts at once, over every batch size, decimal values, periods of 20 to 34 batches, left-out batches, skipped numbers, resends and refusals. That covers the limits, the history, and each finding in full, standing or withdrawn.
 - That every standing finding is in exactly one episode, and no withdrawn one is in any. The same model gives the episodes' lines, the open findings and their counts.
-- That confirmed writes survive races, crashes and a full disk, and that the largest requests go through.
+- That confirmed writes survive races, crashes and a full disk, and that the largest requests go through. The largest ACKNOWLEDGE is in slow/alternating.py, which has to be run by hand.
 - That a client without a token gets the same refusal however close its guess is.
 
 ## The source

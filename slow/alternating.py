@@ -65,8 +65,8 @@ def open_one_finding_again(ann):
     assert ann.timed(f"FINDINGS {NAME}")[6].endswith(" acknowledged=2\n")
 
 
-# A third of the first part's findings are out of spec, and the rest have too wide a range. With both
-# verdicts, those that are out of spec have to be counted one by one.
+# A third of the first part's findings are out of spec, and the rest have too wide a range. The
+# second part's batches stay incomplete, so that each of its lines raises just one finding too.
 def acknowledge_a_million(ann, rig):
     name = LONGEST_NAME
     ann.ask(f"CHART {name} 2 -10 10")
@@ -75,12 +75,12 @@ def acknowledge_a_million(ann, rig):
     ann.ask(f"RESULT {name} 10000000 0")
     for i in range(1_000_000):
         rig.ask(f"RESULT {name} {41 + 2 * i} {'-5 5' if i % 3 else '11'}")
-        rig.ask(f"RESULT {name} {10_000_001 + i} 11")
+        rig.ask(f"RESULT {name} {10_000_001 + 2 * i} 11")
 
     assert acknowledge(ann, rig, f"{name} 1 2000000 2000000 one") == "OK acknowledged=1000000"
     assert ann.timed(f"STATUS {name}").endswith(" open=1000000 open-out-of-spec=1000000")
     [episode] = ann.timed(f"EPISODES {name}")
-    assert episode.startswith("batches=5000001..5500000 findings=1000000 open=1000000 "), episode
+    assert episode.startswith("batches=5000001..6000000 findings=1000000 open=1000000 "), episode
 
     assert acknowledge(ann, rig, f"{name} 1 9000000 2000000 both") == "OK acknowledged=1000000"
     assert ann.timed(f"STATUS {name}").endswith(" open=0 open-out-of-spec=0")

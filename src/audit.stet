@@ -6,7 +6,7 @@ import ./charts { Chart }
 import ./findings { Signal }
 import ./history { Event }
 import ./patterns { Measurements, Pattern, Point, longest_pattern }
-import ./spans { Span }
+import ./spans
 import ./state { State }
 import ./units { BatchNumber, Name, ResultNumber, Value }
 
@@ -95,14 +95,19 @@ pub fn withdrawn_patterns_are_gone(before: State, after: State) -> Bool {
   })
 }
 
-// A mark's findings all stand and have no other mark, which STATUS's counts rely on.
+// A mark's findings all stand and have no other mark, which STATUS's counts rely on. Those of a new
+// entry are left for `acknowledgements_are_true` to count, since it has them all at hand.
 pub fn marks_fit(before: State, after: State) -> Bool {
   after.marks.all_changes(before.marks, ((name, last), _, row) => {
     mark = row else return true
-    last == mark.findings.last
-      and after.marks_on(name, mark.findings) == [mark]
-      and after.count_findings_in(name, :standing, mark.findings) == mark.findings.size()
-      and after.count_findings_in(name, :out_of_spec, mark.findings) == mark.out_of_spec
+    numbers = mark.spans()
+    is_counted_right = not before.history.has((name, mark.entry))
+      or (after.count_findings_in(name, :standing, numbers) == spans.count(numbers)
+        and after.count_findings_in(name, :out_of_spec, numbers) == mark.out_of_spec)
+    is_counted_right
+      and last == mark.findings.last
+      and spans.cover(numbers) == mark.findings
+      and after.marked_among(name, numbers) == numbers
   })
 }
 
@@ -118,43 +123,41 @@ pub fn changed_findings_are_unmarked(before: State, after: State) -> Bool {
 pub fn marks_are_recorded(before: State, after: State) -> Bool {
   after.marks.all_changes(before.marks, ((name, _), _, row) => {
     mark = row else return true
-    match before.marks_on(name, mark.findings)[..] {
-      [] => not before.history.has((name, mark.entry))
+    numbers = mark.spans()
+    match before.mark_of((name, mark.findings.first)) {
+      none => before.marked_among(name, numbers).is_empty()
+        and not before.history.has((name, mark.entry))
         and after.history.get((name, mark.entry))?.event is some(:acknowledged(_, _))
-      [earlier] =>
-        earlier.entry == mark.entry and mark.findings.without([earlier.findings]).is_empty()
-      else => false
+      some(earlier) =>
+        earlier.entry == mark.entry and spans.intersect(numbers, earlier.spans()) == numbers
     }
   })
 }
 
-// A new acknowledgement isn't a resend. It marked as many findings as it says, and only those that
-// it names, all of which had been raised.
+// A new acknowledgement isn't a resend. It marked as many findings as it says, and only standing
+// ones that it names. It left none of those open, and counted the ones that are out of spec.
 pub fn acknowledgements_are_true(before: State, after: State) -> Bool {
   after.history.all_changes(before.history, ((name, number), _, row) => {
     entry = row else return true
     :acknowledged(request, count) = entry.event else return true
     chart = before.charts.get(name) else return false
-    var marked = List<Span>()
-    _ = after.marks.all_changes(before.marks, (key, _, new_mark) => {
-      if key.0 == name and new_mark is some(mark) and mark.entry == number {
-        marked.push(mark.findings)
-      }
-
-      true
+    (named, out_of_spec) = before.named_by(name, chart, request)
+    var marked = 0
+    marks_are_named = after.marks.all_changes(before.marks, (key, _, new_mark) => {
+      mark = new_mark else return true
+      if key.0 != name or mark.entry != number { return true }
+      numbers = mark.spans()
+      marked += spans.count(numbers)
+      spans.intersect(numbers, named) == numbers
+        and spans.count(spans.intersect(numbers, out_of_spec)) == mark.out_of_spec
     })
 
-    within = before.standing_within(name, chart, request.batches).sorted()
-    not before.has_acknowledgement(name, entry.stamp.by, request)
+    marks_are_named
+      and not before.has_acknowledgement(name, entry.stamp.by, request)
       and count > 0
-      and count == marked.sum(span => span.size())
-      and marked.all(span => span.last <= request.latest and has_all(within, span))
+      and count == marked
+      and spans.count(after.marked_among(name, named)) == spans.count(named)
   })
-}
-
-// The numbers have to be in order, and all different.
-fn has_all(numbers: [Int], span: Span) -> Bool {
-  numbers.get(numbers.partition_point(number => number < span.first) + span.size() - 1) == span.last
 }
 
 // A chart's batches from `first` through `last`, some of which may have no results.

@@ -13,6 +13,7 @@ import ./protocol { Command }
 import ./queries
 import ./rejection { Rejection }
 import ./review { Tally, update_findings }
+import ./spans
 import ./state { Baseline, BatchKey, State, correction_key }
 import ./units { BatchNumber, Name, ResultNumber, Value, max_number }
 
@@ -219,13 +220,13 @@ fn acknowledge(edit state: State, name: Name, request: Acknowledgement, stamp: S
   // A resend mustn't close a finding that a correction has opened again.
   if state.has_acknowledgement(name, stamp.by, request) { return 0 }
 
-  within = state.standing_within(name, chart, request.batches)
-  open = marks.open_among(state, name, within.filter(number => number <= request.latest))
-  count = open.sum(span => span.size())
+  (named, out_of_spec) = state.named_by(name, chart, request)
+  open = marks.unmarked(state, name, named)
+  count = spans.count(open)
   if count == 0 { return 0 }
 
   entry = state.add_entry(name, Entry { stamp, event: :acknowledged(request, count) })
-  for span in open { marks.add(edit state, name, span, entry) }
+  marks.add(edit state, name, open, out_of_spec, entry)
   count
 }
 

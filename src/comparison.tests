@@ -1,9 +1,12 @@
 // Sends random requests to both the commands and the model in model.tests, and compares all that an
 // engineer can read of the findings after each one.
 import random
+import server/saved_state
 import ./access { Role }
 import ./helpers { send }
+import ./marks
 import ./model { Model, decimal, million }
+import ./spans
 import ./state { State }
 import ./units { BatchSize, Name }
 
@@ -493,5 +496,61 @@ test "a baseline is outdated just when the model's is, through corrections, reve
 
     step_in_both(edit model, edit state, step)
     _ = expect_same(edit model, edit state)
+  }
+}
+
+// Saves the latest acknowledgement again in that many marks, as one of many thousand spans would
+// be.
+fn pack_new_marks(before: State, edit state: State, name: Name, max_marks: Int) {
+  entry = before.history.count_under(name) + 1
+  added = state.marks.all().under(name).to_list().filter(((_, mark)) => mark.entry == entry)
+  if added.is_empty() { return }
+  for (key, _) in added { state.marks.remove(key) }
+  closed = added.flat_map(((_, mark)) => mark.spans())
+  out_of_spec = state.findings.all_with_key(it => it.listed_in, (name, "out_of_spec")).keys()
+  marks.add(edit state, name, closed, spans.group(out_of_spec.map(key => key.1)), entry, max_marks)
+
+  var tx = saved_state.fake_tx("", Moment.epoch())
+  saved_state.run_rules(before, state, edit tx)
+  expect tx.broken_rule is none
+}
+
+test "however the findings of a chart's parts alternate, marks with gaps close the model's" (
+  seed: Int,
+) {
+  set_time_limit(120s)
+  var rng = random.new(seed), state = State {}, model = Model("m", 2, -10 * million, 10 * million)
+  expect send(edit state, "CHART m 2 -10 10") == "OK"
+  step_in_both(edit model, edit state, :record(1, List.filled_by(40, i => i % 2 * million)))
+  step_in_both(edit model, edit state, :approve(1, 20, []))
+
+  // Each of these is beyond a limit, and some are out of spec too.
+  var batches = List<Int>.filled_by(24, i => 21 + i)
+  rng.shuffle(edit batches)
+  for batch in batches {
+    value = [-11, -5, 5, 5, 11][rng.below(5)] * million
+    step_in_both(edit model, edit state, :record(2 * batch - 1, [value, value]))
+  }
+
+  var findings = expect_same(edit model, edit state).size
+  for turn in 0..8 {
+    model.now += 1s
+    if turn < 2 or rng.below(2) == 0 {
+      (before, first) = (copy state, 18 + rng.below(24))
+      acknowledge_in_both(edit model, edit state, Acknowledgement {
+        first,
+        last: first + rng.below(16),
+        latest: findings - rng.below(4),
+        by: "ann",
+      })
+
+      pack_new_marks(before, edit state, "m", 1 + rng.below(3))
+    } else {
+      number = 41 + rng.below(48)
+      value = model.values.get(number) else panic("every batch is complete")
+      step_in_both(edit model, edit state, :correct(number, value, (rng.below(25) - 12) * million))
+    }
+
+    findings = expect_same(edit model, edit state).size
   }
 }

@@ -10,6 +10,7 @@ import ./marks
 import ./patterns { Measurements }
 import ./protocol { Query }
 import ./rejection { Rejection }
+import ./spans
 import ./state { Baseline, FindingKey, State }
 import ./statistics { Sample, mean, range }
 import ./units { BatchNumber, Name, show }
@@ -181,7 +182,7 @@ fn episode_line(state: State, name: Name, episode: Episode) -> Text {
   [
     "batches={first}..{last}",
     "findings={numbers.size}",
-    "open={marks.open_among(state, name, numbers).sum(span => span.size())}",
+    "open={spans.count(marks.unmarked(state, name, spans.group(numbers.sorted())))}",
     "latest={latest}",
     "verdict={verdict.label}",
     "values={show(lowest)}..{show(highest)}",

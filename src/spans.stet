@@ -47,3 +47,27 @@ pub fn Span.without(self, holes: [Span]) -> List<Span> {
   if next <= @last { left.push(Span { first: next, last: @last }) }
   left
 }
+
+// ## Lists of spans, which have to be in order and not overlap
+
+pub fn count(spans: [Span]) -> Int { spans.sum(span => span.size()) }
+
+// Returns the shortest span that has them all.
+pub fn cover(spans: [Span]) -> Span {
+  require spans.size > 0
+
+  Span { first: spans[0].first, last: spans[spans.size - 1].last }
+}
+
+// Returns the numbers that are in both, in order. It's fastest if `few` is the shorter.
+pub fn intersect(few: [Span], many: [Span]) -> List<Span> {
+  var both = List<Span>()
+  for span in few {
+    for other in many[many.partition_point(it => it.last < span.first)..] {
+      if other.first > span.last { break }
+      both.push(Span { first: max(span.first, other.first), last: min(span.last, other.last) })
+    }
+  }
+
+  both
+}

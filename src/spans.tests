@@ -20,3 +20,11 @@ test "a span keeps just the numbers that are in no hole" (a: Small, b: Small, dr
   holes = group(taken).filter(hole => hole.first <= span.last and span.first <= hole.last)
   expect numbers_in(span.without(holes)) == numbers_in([span]).filter(it => not taken.has(it))
 }
+
+test "two lists of spans intersect in just the numbers that both have" (
+  a: List<Small>,
+  b: List<Small>,
+) {
+  (ours, theirs) = (in_order(a), in_order(b))
+  expect intersect(group(ours), group(theirs)) == group(ours.filter(it => theirs.has(it)))
+}

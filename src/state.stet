@@ -39,11 +39,16 @@ pub type BaselineKey = (Name, BatchNumber, Int)
 // Each chart's findings count from 1.
 pub type FindingKey = (Name, Int)
 
-pub data FindingIndexes { standing_at: store.Index<BatchKey>, listed_in: store.Index<(Name, Text)> }
+pub data FindingIndexes {
+  standing_at: store.Index<BatchKey>,
+  out_of_spec_at: store.Index<BatchKey>,
+  listed_in: store.Index<(Name, Text)>,
+}
 
 pub FindingIndexes is store.Indexes<FindingKey, Finding> {
   fn add_keys(edit self, key: FindingKey, finding: Finding) {
     if finding.matches(:standing) { @standing_at.add((key.0, finding.batch)) }
+    if finding.matches(:out_of_spec) { @out_of_spec_at.add((key.0, finding.batch)) }
     for filter in Filter.all {
       if finding.matches(filter) { @listed_in.add((key.0, filter.name)) }
     }
@@ -75,16 +80,33 @@ pub fn correction_key(name: Name, by: Name, correction: Correction) -> Correctio
   (name, by, result_number, from.units, to.units, reason)
 }
 
-// Standing findings that one entry in the history acknowledged, and how many are out of spec.
-pub data Mark { findings: Span, entry: Int, out_of_spec: Size }
+// Standing findings that one entry in the history acknowledged, and how many are out of spec. The
+// numbers in `gaps` aren't among them, and may have other marks.
+pub data Mark { findings: Span, entry: Int, out_of_spec: Size, gaps: List<Span> = [] }
 
-// These keep each chart's totals, so that STATUS reads no marks.
-pub data MarkIndexes { findings: store.Index<Name>, out_of_spec: store.Index<Name> }
+pub fn Mark.spans(self) -> List<Span> { @findings.without(@gaps) }
+
+// A mark's reach is its width, rounded up to a power of this.
+const reach_step = 4
+
+fn Mark.reach(self) -> Int {
+  var reach = 1
+  while reach < @findings.size() { reach *= reach_step }
+  reach
+}
+
+// The first two keep each chart's totals, so that STATUS reads no marks.
+pub data MarkIndexes {
+  findings: store.Index<Name>,
+  out_of_spec: store.Index<Name>,
+  gapped_by_reach: store.Index<(Name, Int)>,
+}
 
 pub MarkIndexes is store.Indexes<FindingKey, Mark> {
   fn add_keys(edit self, key: FindingKey, mark: Mark) {
-    @findings.add_amount(key.0, mark.findings.size())
+    @findings.add_amount(key.0, spans.count(mark.spans()))
     @out_of_spec.add_amount(key.0, mark.out_of_spec)
+    if not mark.gaps.is_empty() { @gapped_by_reach.add((key.0, mark.reach())) }
   }
 }
 
@@ -99,7 +121,7 @@ pub type State {
   pub history: store.Table<EntryKey, Entry, store.OnDisk, EntryIndexes> = store.Table(),
   // When each CORRECT first got OK, even if it found its work done and so isn't in the history.
   pub confirmed_corrections: store.Table<CorrectionKey, Moment, store.OnDisk> = store.Table(),
-  // A mark has the key of its last finding, and no two overlap.
+  // A mark has the key of its last finding, and no finding has two.
   pub marks: store.Table<FindingKey, Mark, store.OnDisk, MarkIndexes> = store.Table(),
 }
 
@@ -213,7 +235,7 @@ pub State is saved_state.Stored {
       audit.marks_are_recorded(before, after),
     )
     tx.guard_rule(
-      "an acknowledgement closes only what it names, once",
+      "an acknowledgement closes all and only what it names, once",
       audit.acknowledgements_are_true(before, after),
     )
   }
@@ -291,31 +313,94 @@ pub fn State.standing_findings(
   @findings.all_with_key(it => it.standing_at, (name, batch)).to_list()
 }
 
-// Returns the numbers of the standing findings that lie wholly within these batches. Only those
-// that end near the start could begin too early, so the other rows aren't read.
-pub fn State.standing_within(self, name: Name, chart: Chart, batches: Period) -> List<Int> {
-  edge = min(batches.first + longest_pattern - 1, batches.last)
-  near = @findings.all_by(it => it.standing_at).from((name, batches.first)).through((name, edge))
-  rest = @findings.all_by(it => it.standing_at).after((name, edge)).through((name, batches.last))
-  inside = near.to_list().filter(((_, finding)) => finding.first_batch(chart) >= batches.first)
-  inside.map(((key, _)) => key.1) + rest.keys().map(key => key.1)
+// Returns the numbers of the standing findings that the request names, and of those among them that
+// are out of spec. Both are found by their batches, so how they're numbered doesn't affect the
+// time.
+pub fn State.named_by(
+  self,
+  name: Name,
+  chart: Chart,
+  request: Acknowledgement,
+) -> (List<Span>, List<Span>) {
+  standing = @named_in(name, chart, request, it => it.standing_at)
+
+  // Counting is far quicker than reading, so don't read the same findings twice.
+  first = (name, request.batches.first)
+  last = (name, request.batches.last)
+  are_all_out_of_spec = @findings.all_by(it => it.out_of_spec_at).from(first).through(last).count()
+    == @findings.all_by(it => it.standing_at).from(first).through(last).count()
+  if are_all_out_of_spec { return (standing, standing) }
+
+  (standing, @named_in(name, chart, request, it => it.out_of_spec_at))
 }
 
-// Returns the marks that overlap the span, in order.
-pub fn State.marks_on(self, name: Name, span: Span) -> List<Mark> {
+// Returns the numbers of the findings in that index which the request names, in order. Only those
+// that end near the start could begin too early, so the other rows aren't read.
+fn State.named_in(
+  self,
+  name: Name,
+  chart: Chart,
+  request: Acknowledgement,
+  index: pure fn(FindingIndexes) -> store.Index<BatchKey>,
+) -> List<Span> {
+  Period { first, last } = request.batches
+  edge = min(first + longest_pattern - 1, last)
+  near = @findings.all_by(index).from((name, first)).through((name, edge))
+  rest = @findings.all_by(index).after((name, edge)).through((name, last))
+  inside = near.to_list().filter(((_, finding)) => finding.first_batch(chart) >= first)
+  within = inside.map(((key, _)) => key.1) + rest.keys().map(key => key.1)
+  spans.group(within.filter(number => number <= request.latest).sorted())
+}
+
+// Returns the marks that overlap the span, even if only with a gap.
+fn State.marks_on(self, name: Name, span: Span) -> List<Mark> {
+  // Of the marks that end past the span, one without gaps can only overlap it if it's the first.
   var found = List<Mark>()
   for row in @marks.all().under(name).from((name, span.first)) {
-    mark = row.value()
-    if mark.findings.first > span.last { break }
-    found.push(mark)
+    (last, mark) = (row.key().1, row.value())
+    if mark.findings.first <= span.last { found.push(mark) }
+    if last > span.last { return found + @gapped_marks_across(name, span.last, last) }
   }
 
   found
 }
 
+// Returns the marks with gaps that begin by `start` and end after `end`. Each ends within its reach
+// of `start`, so few others are read, however wide some are.
+fn State.gapped_marks_across(self, name: Name, start: Int, end: Int) -> List<Mark> {
+  var found = List<Mark>(), reach = 1
+  loop {
+    wider = @marks.all_by(it => it.gapped_by_reach).under(name).after((name, reach))
+    if wider.limit(1).keys().is_empty() { return found }
+
+    reach *= reach_step
+    gapped = @marks.all_with_key(it => it.gapped_by_reach, (name, reach))
+    nearby = gapped.after((name, end)).before((name, start + reach)).values()
+    found += nearby.filter(mark => mark.findings.first <= start)
+  }
+}
+
 // Returns none unless the finding is acknowledged.
 pub fn State.mark_of(self, key: FindingKey) -> Mark? {
-  @marks_on(key.0, Span { first: key.1, last: key.1 }).first()
+  (name, number) = key
+  @marks_on(name, Span { first: number, last: number })
+    .first_where(mark => not mark.gaps.any(gap => gap.first <= number <= gap.last))
+}
+
+// Spans that begin in the same block of this many numbers share one lookup.
+const lookup_block = 4_096
+
+// Returns those of these findings that are acknowledged, in order.
+pub fn State.marked_among(self, name: Name, numbers: [Span]) -> List<Span> {
+  var marked = List<Span>()
+  for block in numbers.chunks_by(span => span.first / lookup_block) {
+    for mark in @marks_on(name, spans.cover(block)) {
+      marked += spans.intersect(mark.spans(), block)
+    }
+  }
+
+  marked.sort_by_int(span => span.first)
+  marked
 }
 
 // Returns whether the history has this very request from this engineer.
@@ -335,9 +420,12 @@ pub fn State.count_findings(self, name: Name, filter: Filter) -> Int {
   @findings.count_by(it => it.listed_in, (name, filter.name))
 }
 
-pub fn State.count_findings_in(self, name: Name, filter: Filter, span: Span) -> Size {
-  matching = @findings.all_with_key(it => it.listed_in, (name, filter.name))
-  matching.from((name, span.first)).through((name, span.last)).count()
+// This makes a lookup for each span, which is too slow for all that an acknowledgement may have.
+pub fn State.count_findings_in(self, name: Name, filter: Filter, numbers: [Span]) -> Size {
+  numbers.sum(span => {
+    matching = @findings.all_with_key(it => it.listed_in, (name, filter.name))
+    matching.from((name, span.first)).through((name, span.last)).count()
+  })
 }
 
 pub fn State.add_finding(edit self, name: Name, take finding: Finding) {

@@ -368,3 +368,27 @@ test "an acknowledgement can't close what it doesn't name, miscount, or be made 
 
   expect if is_allowed { broken == "" } else { broken.contains("only what it names") }
 }
+
+test "a mark with gaps can't take in a finding that isn't named, miss one, or miscount" {
+  var before = state_after(["CHART m 2 0 1"])
+  for number in [1, 101, 2, 201, 3] {
+    expect send(edit before, "RESULT m {number} 2") == "OK raised=1 withdrawn=0"
+  }
+
+  expect send(edit before, "ACKNOWLEDGE m 51 51 2 seen") == "OK acknowledged=1"
+  (skipped, out_of_spec, rule) = each<(List<Int>, Size, Text)>(
+    ([2, 4], 3, ""),
+    ([2, 4], 2, "all and only what it names"),
+    ([2], 4, "all and only what it names"),
+    ([2, 3, 4], 2, "all and only what it names"),
+    ([4], 4, "a mark fits"),
+    ([2, 4, 5], 2, "a mark fits"),
+  )
+  broken = rule_broken_in(before, state => {
+    entry = log(edit state, acknowledgement(1, 2, 5, 5 - skipped.size))
+    findings = Span { first: 1, last: 5 }
+    state.marks.put(("m", 5), Mark { findings, entry, out_of_spec, gaps: spans.group(skipped) })
+  })
+
+  expect if rule == "" { broken == "" } else { broken.contains(rule) }
+}

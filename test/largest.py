@@ -125,6 +125,29 @@ def acknowledge_weeks_of_drift(ann):
     assert ann.timed("EPISODES weeks") == []
 
 
+# These are too many spans for a mark each. slow/alternating.py has the same at its full size.
+def acknowledge_alternating_findings(ann):
+    ann.ask("CHART turns 2 0 1")
+    for i in range(1, 5_003):
+        for number in (i, 1_000_000 + i):
+            ann.ask(f"RESULT turns {number} 2")
+
+    request = "ACKNOWLEDGE turns 1 2501 10003 fixed"
+    assert ann.timed(request) == "OK acknowledged=5002"
+    assert ann.ask("STATUS turns").endswith(" open=5002 open-out-of-spec=5002")
+    assert ann.ask("CORRECT turns 3 2 3 reread") == "OK raised=0 withdrawn=0"
+    assert ann.ask(request) == "OK acknowledged=0"
+
+    listed = [0]
+    while page := ann.ask(f"FINDINGS turns open {listed[-1]}"):
+        listed += [int(line.split()[0].split("=")[1]) for line in page]
+    assert listed[1:] == sorted([5, *range(2, 10_005, 2)])
+    assert ann.ask("FINDINGS turns")[6].endswith(" acknowledged=2\n")
+
+    assert ann.timed("ACKNOWLEDGE turns 1 999999 10004 the rest") == "OK acknowledged=5003"
+    assert ann.ask("FINDINGS turns open") == []
+
+
 server = start_server()
 try:
     ann = Client(ENGINEER)
@@ -135,6 +158,7 @@ try:
     send_from_many_rigs(ann)
     acknowledge_a_long_episode()
     acknowledge_weeks_of_drift(ann)
+    acknowledge_alternating_findings(ann)
     confirmed = ann.timed("CHARTS")
 
     server.kill()
