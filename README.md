@@ -135,7 +135,7 @@ The proofs don't promise that a request gets a reply. They assume that Stet's st
 - **A batch's figures.** Its range is exact, and its mean is the exact one rounded to six places, with a half going to the even digit.
 - **Limits.** The center is the mean of the batches' means. The mean limits are A2 times their mean range on each side of it, and the range limits are D3 and D4 times that range. Each step is rounded as a batch's mean is, and none can overflow. A period is refused as flat exactly when its mean limits would have no width. That A2, D3 and D4 have their textbook values is only tested.
 - **A baseline's batches.** An approval's limits come from the present values of exactly those batches of its period that it doesn't leave out, and all of those are complete. The baseline is saved with that period and list, unless it's the latest already. A left-out batch never causes `ERR incomplete_period`. Which periods get `ERR bad_period` is only tested. So is `starts`, and with it that new limits take over as soon as they should.
-- **Outdated baselines.** A baseline is found to be outdated exactly when its limits aren't those that the present values of its kept batches give. That replies show this for the latest baseline is only tested.
+- **Outdated baselines.** A baseline is found to be outdated exactly when its limits aren't those that the present values of its kept batches give. That replies show this for the latest baseline is only tested, and so is skipping the check for a period that was never corrected.
 - **Patterns.** The search at a batch finds every pattern that ends there, and makes none up. Only complete batches that have limits count, and no run or trend spans a recalibration. A pattern lists exactly the present values of its batches. The search also finds exactly those of the batch's results that are outside the specification, even if it's incomplete or has no limits. Looking up which baseline judges a batch is only tested. That the right batches are searched, and that what's found is saved, is checked on every write.
 - **Verdicts.** A finding's verdict is "out-of-spec" exactly when one of its values is outside the specification. That it goes by its own chart's specification is checked on every write.
 - **Recording an acknowledgement.** One that closes any findings adds just one entry to the history, with its sender, its request and how many it closed. Any other saves nothing. It keeps the closed findings in at most 5,000 new rows, however they're numbered. That one which closes any closes just the open findings that it names is checked on every write. That one which closes none had none to close, and that findings stay closed until their values change, is only tested.

@@ -55,6 +55,8 @@ pub fn kept_samples(
     and left_out.all(number => period.first <= number <= period.last)
   if not is_valid { fail Rejection.bad_period }
 
+  // One walk is several times quicker than a lookup for each batch, once they're on disk.
+  batches = state.batches.all().from((name, period.first)).through((name, period.last)).to_map()
   var samples = List<Sample>()
   for number in period.first..period.last + 1 {
     invariant samples == samples_of(
@@ -64,7 +66,8 @@ pub fn kept_samples(
     )
 
     if left_out.has(number) { continue }
-    sample = state.batches.get((name, number))?.sample() else fail Rejection.incomplete_period
+    prove batches.get((name, number)) == state.batches.row((name, number))
+    sample = batches.get((name, number))?.sample() else fail Rejection.incomplete_period
     samples.push(sample)
   }
 

@@ -416,6 +416,13 @@ pub fn State.corrections_of(self, name: Name, number: ResultNumber) -> List<Entr
   @history.all_with_key(it => it.corrects, (name, number)).values()
 }
 
+// Returns whether any result in these batches has ever been corrected.
+pub fn State.has_corrections_in(self, name: Name, chart: Chart, batches: Period) -> Bool {
+  (start, end) = (chart.first_result_of(batches.first), batches.last * chart.batch_size)
+  corrections = @history.all_by(it => it.corrects).from((name, start)).through((name, end))
+  not corrections.limit(1).keys().is_empty()
+}
+
 pub fn State.count_findings(self, name: Name, filter: Filter) -> Int {
   @findings.count_by(it => it.listed_in, (name, filter.name))
 }
