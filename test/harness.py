@@ -27,12 +27,12 @@ class Client:
         self.stream = socket.create_connection(("127.0.0.1", PORT), timeout).makefile("rw")
         self.ask(f"AUTH {token}")
 
-    # Returns a listing's lines, or else the reply, which has to be OK.
-    def ask(self, request):
+    # Returns a listing's lines, or else the reply, which has to begin as expected.
+    def ask(self, request, expected="OK"):
         self.stream.write(request + "\n")
         self.stream.flush()
         reply = self.stream.readline().strip()
-        assert reply.startswith("OK"), f"{request[:40]} gave {reply!r}"
+        assert reply.startswith(expected), f"{request[:40]} gave {reply!r}"
         if request.split()[0] not in LISTINGS:
             return reply
         return [self.stream.readline() for _ in range(int(reply.split()[1]))]

@@ -66,6 +66,24 @@ def send_the_longest_line(ann):
     assert Client(RIG).timed(request) == f"OK raised={2_041 + 1_020 + (1_020 - 8)} withdrawn=0"
 
 
+LONGEST_NAME = "n" * 100
+LONGEST_CORRECTION = f"CORRECT {LONGEST_NAME} 10000 1 2 ".ljust(4_096, "x")
+
+
+# The whole request is remembered as a key, and the longest period is read for the reply.
+def send_the_longest_correction(ann):
+    ann.ask(f"CHART {LONGEST_NAME} 10 -10 10")
+    for first in range(1, 10_001, 1_000):
+        ann.ask(f"RESULT {LONGEST_NAME} {first}" + " -1 1" * 500)
+
+    ann.ask(f"APPROVE {LONGEST_NAME} 1 1000")
+    for request in (f"CORRECT {LONGEST_NAME} 10000 1 2 typo", LONGEST_CORRECTION):
+        assert ann.timed(request) == "OK raised=0 withdrawn=0 outdated-baseline=1"
+
+    assert ann.timed(f"STATUS {LONGEST_NAME}").endswith(" outdated-baseline=1")
+    assert ann.ask(f"CORRECT {LONGEST_NAME} 10000 2 1 it was right") == "OK raised=0 withdrawn=0"
+
+
 def send_from_many_rigs(ann):
     rigs, each = 100, 50
     ann.ask("CHART busy 5 -9 9")
@@ -155,6 +173,7 @@ try:
     approve_the_most_findings(ann)
     leave_out_the_most_batches(ann)
     send_the_longest_line(ann)
+    send_the_longest_correction(ann)
     send_from_many_rigs(ann)
     acknowledge_a_long_episode()
     acknowledge_weeks_of_drift(ann)
@@ -165,6 +184,7 @@ try:
     server.wait()
     server = start_server()
     assert Client(ENGINEER).ask("CHARTS") == confirmed
+    Client(ENGINEER).ask(LONGEST_CORRECTION, expected="ERR superseded")
 
     server.terminate()
     assert server.wait(20) == 0, "the server didn't stop cleanly"
