@@ -126,7 +126,7 @@ The proofs don't promise that a request gets a reply. They assume that Stet's st
 - A result's value changes only along with a new entry in the history, which names that result and its old and new values.
 - A correction or a recalibration that's entered in the history was carried out.
 
-**Proved of every command:** only APPROVE adds limits, only RECALIBRATE adds a recalibration, and only CORRECT changes a value. So new results never bring new limits. ACKNOWLEDGE changes no result, limit or verdict, and raises or withdraws no finding. A CORRECT that gets OK is remembered for good, and changes nothing when the same engineer sends it again. That this also goes for one which an older build entered in the history is only tested.
+**Proved of every command:** only APPROVE adds limits, only RECALIBRATE adds a recalibration, and only CORRECT changes a value. So new results never bring new limits. ACKNOWLEDGE changes no result, limit or verdict, and raises or withdraws no finding. A CORRECT that gets OK is remembered for good, and changes nothing when the same engineer sends it again. For one that an older build entered in the history, that's only tested, and one that found its work done in an older build left no trace.
 
 **Proved of one step in a request.** That each step is run, and is given the right input, is only tested unless it says otherwise here.
 - **Who may do what.** A rig can only send results and ask for a status, and every command is run with its sender's role and name. Finding those from a token is only tested. So is that the history shows the right name, except for an acknowledgement.
@@ -138,7 +138,7 @@ The proofs don't promise that a request gets a reply. They assume that Stet's st
 - **Outdated baselines.** A baseline is found to be outdated exactly when its limits aren't those that the present values of its kept batches give. That replies show this for the latest baseline is only tested, and so is skipping the check for a period that was never corrected.
 - **Patterns.** The search at a batch finds every pattern that ends there, and makes none up. Only complete batches that have limits count, and no run or trend spans a recalibration. A pattern lists exactly the present values of its batches. The search also finds exactly those of the batch's results that are outside the specification, even if it's incomplete or has no limits. Looking up which baseline judges a batch is only tested. That the right batches are searched, and that what's found is saved, is checked on every write.
 - **Verdicts.** A finding's verdict is "out-of-spec" exactly when one of its values is outside the specification. That it goes by its own chart's specification is checked on every write.
-- **Recording an acknowledgement.** One that closes any findings adds just one entry to the history, with its sender, its request and how many it closed. Any other saves nothing. It keeps the closed findings in at most 5,000 new rows, however they're numbered. That one which closes any closes just the open findings that it names is checked on every write. That one which closes none had none to close, and that findings stay closed until their values change, is only tested.
+- **Recording an acknowledgement.** One that closes any findings adds just one entry to the history, with its sender, its request and how many it closed. Any other saves nothing. It adds at most 5,000 rows for the findings that it closes, however they're numbered. That those are exactly the open findings that it names is checked on every write. That `acknowledged=0` is right is only tested, and so is that findings stay closed until their values change.
 
 **Checked on every write,** but not proved. A write that breaks one of these rules isn't saved, and gets `ERR unavailable`. The checks share the pattern rules, and the lookups of stored data, with the code that they check, so they could miss a mistake in those.
 - At every batch that the write could affect, the standing findings are just those in the data, once each and with the present values of their results. That includes a batch that a baseline left out.
