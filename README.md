@@ -103,7 +103,7 @@ A standing finding is open until it's acknowledged, and a new one is always open
 
 Any range of batches will do, but `latest` has to be a finding that the chart has raised. The reply is `OK acknowledged=0`, and nothing is saved, if no such finding is open, or if HISTORY already has the request with the same engineer, numbers and note. So to close a finding that has opened again, give a new note.
 
-EPISODES and EPISODE read the whole of each episode that they show, and the filter `open` also reads the chart's other open findings. That takes about 3 to 6 seconds for a million findings, and holds up nobody else. Other writes wait for an ACKNOWLEDGE, which takes up to about two seconds for each million standing findings in its batches, however they're numbered. One change to the store has room for about five million whose numbers alternate with others. More get `ERR unavailable` each time, so acknowledge those in several ranges.
+EPISODES and EPISODE read the whole of each episode that they show, and the filter `open` also reads the chart's other open findings. That takes about 3 to 10 seconds for a million findings, and holds up nobody else. Other writes wait for an ACKNOWLEDGE, which takes up to about two seconds for each million standing findings in its batches, however they're numbered. One change to the store has room for about five million whose numbers alternate with others. More get `ERR unavailable` each time, so acknowledge those in several ranges.
 
 ### Result numbers that skip ahead
 A rig's RESULT gets `ERR too_far_ahead` if its first number is more than 1,000 above the chart's highest result number. That's `last-result` in STATUS, which is 0 on an empty chart. The rest of the line may run on past the limit. An engineer has no such limit. So when a rig really skips, or joins a new chart with a high counter, an engineer sends its next result, and the rig can carry on from there.
