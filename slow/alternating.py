@@ -11,7 +11,7 @@ from contextlib import contextmanager
 from pathlib import Path
 
 sys.path.append(str(Path(__file__).resolve().parent.parent / "test"))
-from harness import ENGINEER, RIG, Client, start_server
+from harness import ENGINEER, RIG, Client, field, start_server
 
 NAME = "fab2/hall-b/NXE3800E-sn20417/wafer-stage/chuck-1/overlay-x"
 LONGEST_NAME = "n" * 100
@@ -30,7 +30,7 @@ def running(data):
 # Returns the reply. Another chart's rig keeps writing meanwhile, and may wait 5 seconds at most.
 def acknowledge(ann, rig, arguments):
     ann.ask("CHART other 2 0 1")
-    number = int(rig.ask("STATUS other").split("last-result=")[1].split()[0])
+    number = int(field(rig.ask("STATUS other"), "last-result"))
     longest_wait = 0
     with ThreadPoolExecutor(1) as pool:
         pending = pool.submit(ann.timed, f"ACKNOWLEDGE {arguments}")
@@ -61,7 +61,7 @@ def open_one_finding_again(ann):
     assert ann.timed(f"CORRECT {NAME} 3 2 3 reread") == "OK raised=0 withdrawn=0"
     assert ann.ask(f"ACKNOWLEDGE {NAME} 1 125000 499999 fixed") == "OK acknowledged=0"
     page = ann.timed(f"FINDINGS {NAME} open")
-    assert [line.split()[0] for line in page[:5]] == [f"finding={n}" for n in (2, 4, 5, 6, 8)]
+    assert [int(field(line, "finding")) for line in page[:5]] == [2, 4, 5, 6, 8]
     assert ann.timed(f"FINDINGS {NAME}")[6].endswith(" acknowledged=2\n")
 
 

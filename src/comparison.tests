@@ -3,7 +3,7 @@
 import random
 import server/saved_state
 import ./access { Role }
-import ./helpers { send }
+import ./helpers { field, lines_of, send }
 import ./marks
 import ./model { Model, decimal, million }
 import ./spans
@@ -119,16 +119,14 @@ fn take_step(edit model: Model, step: Step, role: Role, by: Name = "ann") -> (Te
   }
 }
 
-fn field(line: Str, index: Int) -> Text { line.words().get(index)?.cut('=').1 else "" }
-
-// Returns the lines of all of a listing's pages.
-fn listing(edit state: State, request: Str) -> List<Text> {
+// Returns the lines of all of a listing's pages. `key` is the field that it's paged by.
+fn all_pages(edit state: State, request: Str, key: Str) -> List<Text> {
   var lines = List<Text>()
   loop {
-    position = lines.last().map(line => field(line, 0)) else "0"
-    page = send(edit state, "{request} {position.cut('.').0}")  // An episode's is a range.
-    if page == "OK 0" { return lines }
-    for line in page.lines()[1..] { lines.push(line) }
+    after = lines.last().map(line => field(line, key)) else "0"
+    page = lines_of(send(edit state, "{request} {after.cut('.').0}"))  // An episode's is a range.
+    if page.is_empty() { return lines }
+    lines += page
   }
 }
 
@@ -145,8 +143,8 @@ fn read_findings(edit state: State, name: Str) -> List<Text> {
 // Returns the first line of each finding, and gives the model's findings the same numbers.
 fn expect_same(edit model: Model, edit state: State) -> List<Text> {
   name = copy model.name
-  expect listing(edit state, "BASELINES {name}") == model.baselines()
-  expect listing(edit state, "HISTORY {name}") == model.history
+  expect all_pages(edit state, "BASELINES {name}", "baseline") == model.baselines()
+  expect all_pages(edit state, "HISTORY {name}", "entry") == model.history
   expect send(edit state, "STATUS {name}").contains(" {model.batch_counts()} ")
 
   // The findings that one request raises may be numbered in any order.
@@ -156,17 +154,17 @@ fn expect_same(edit model: Model, edit state: State) -> List<Text> {
   model.number_as(unnumbered)
 
   heads = findings.map(finding => "{finding.cut('\n').0}")
-  standing = heads.filter(head => field(head, 5) == "standing")
-  expect listing(edit state, "FINDINGS {name} standing") == standing
-  expect listing(edit state, "FINDINGS {name} out-of-spec")
-    == standing.filter(head => field(head, 2) == "out-of-spec")
-  expect listing(edit state, "FINDINGS {name} withdrawn")
-    == heads.filter(head => field(head, 5) == "withdrawn")
+  standing = heads.filter(head => field(head, "status") == "standing")
+  expect all_pages(edit state, "FINDINGS {name} standing", "finding") == standing
+  expect all_pages(edit state, "FINDINGS {name} out-of-spec", "finding")
+    == standing.filter(head => field(head, "verdict") == "out-of-spec")
+  expect all_pages(edit state, "FINDINGS {name} withdrawn", "finding")
+    == heads.filter(head => field(head, "status") == "withdrawn")
 
   open = standing.filter(head => head.ends_with(" status=standing"))
-  expect listing(edit state, "FINDINGS {name} open") == open
+  expect all_pages(edit state, "FINDINGS {name} open", "finding") == open
   expect send(edit state, "STATUS {name}").ends_with(
-    " open={open.size} open-out-of-spec={open.count(head => field(head, 2) == "out-of-spec")}"
+    " open={open.size} open-out-of-spec={open.count(head => field(head, "verdict") == "out-of-spec")}"
       + model.outdated_field()
   )
   expect_same_episodes(model, edit state, heads)
@@ -176,14 +174,15 @@ fn expect_same(edit model: Model, edit state: State) -> List<Text> {
 fn expect_same_episodes(model: Model, edit state: State, heads: [Text]) {
   (name, stretches) = (model.name, model.stretches())
   lines = stretches.map(stretch => copy stretch.line)
-  expect listing(edit state, "EPISODES {name} all") == lines
-  expect listing(edit state, "EPISODES {name} open") == lines.filter(line => field(line, 2) != "0")
+  expect all_pages(edit state, "EPISODES {name} all", "batches") == lines
+  expect all_pages(edit state, "EPISODES {name} open", "batches")
+    == lines.filter(line => field(line, "open") != "0")
 
   var members = List<Text>()
   for stretch in stretches {
     // Any of its batches should do, so this picks another as time passes.
     batch = stretch.first + model.now.seconds() % (stretch.last - stretch.first + 1)
-    listed = listing(edit state, "EPISODE {name} {batch}")
+    listed = all_pages(edit state, "EPISODE {name} {batch}", "finding")
     expect listed == stretch.numbers.map(number => copy heads[number - 1])
     members += listed
 
@@ -194,7 +193,7 @@ fn expect_same_episodes(model: Model, edit state: State, heads: [Text]) {
   }
 
   // Whatever the model says, each standing finding is in one episode, and no other finding is.
-  expect members.sorted() == heads.filter(head => field(head, 5) == "standing").sorted()
+  expect members.sorted() == heads.filter(head => field(head, "status") == "standing").sorted()
 }
 
 data Acknowledgement { first: Int, last: Int, latest: Int, by: Name }
@@ -259,9 +258,10 @@ fn compare_with_model(seed: Int, sizes: (Int, Int)) -> Set<Text> {
     }
 
     for head in expect_same(edit machine.model, edit state) {
-      subject = "{field(head, 1)} {field(head, 3)}"
-      expect numbered.get_or_insert((machine.model.name, field(head, 0)), subject) == subject
-      seen.add(field(head, 1))
+      subject = "{field(head, "trigger")} {field(head, "results")}"
+      expect numbered.get_or_insert((machine.model.name, field(head, "finding")), subject)
+        == subject
+      seen.add(field(head, "trigger"))
       if head.contains(" acknowledged=") { seen.add("acknowledged") }
     }
 
@@ -269,7 +269,7 @@ fn compare_with_model(seed: Int, sizes: (Int, Int)) -> Set<Text> {
     if reply.contains(" without=") { seen.add("left out") }
     if reply.starts_with("ERR") {
       seen.add(reply)
-    } else if field(reply, 2) != "0" {
+    } else if field(reply, "withdrawn") != "0" {
       seen.add("withdrawn by {request.cut(' ').0}")
     }
   }

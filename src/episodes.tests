@@ -1,13 +1,8 @@
-import ./helpers { batches_with_means, send, state_after, steady_chart }
-
-// Returns the batches of each episode that the request lists.
-fn listed(edit state: State, request: Str) -> List<Text> {
-  send(edit state, request).lines()[1..].map(line => "{line.cut(' ').0.trim_prefix("batches=")}")
-}
+import ./helpers { batches_with_means, column, send, state_after, steady_chart }
 
 test "a late result joins two episodes, even in an incomplete batch, and a correction splits them" {
   var state = state_after(["CHART m 2 0 1", "RESULT m 1 2", "RESULT m 6 3"])
-  expect listed(edit state, "EPISODES m") == ["1..1", "3..3"]
+  expect column(send(edit state, "EPISODES m"), "batches") == ["1..1", "3..3"]
   expect send(edit state, "EPISODE m 2") == "ERR no_episode"
 
   expect send(edit state, "RESULT m 3 -0.5") == "OK raised=1 withdrawn=0"
@@ -18,14 +13,15 @@ test "a late result joins two episodes, even in an incomplete batch, and a corre
   expect send(edit state, "EPISODE m {each(1..4)}") == send(edit state, "FINDINGS m")
 
   expect send(edit state, "CORRECT m 3 -0.5 0.5 typo") == "OK raised=0 withdrawn=1"
-  expect listed(edit state, "EPISODES m") == ["1..1", "3..3"]
+  expect column(send(edit state, "EPISODES m"), "batches") == ["1..1", "3..3"]
 }
 
 test "a run takes in the findings inside it, and an episode that it only touches" {
   var state = steady_chart()
   means = [-5.0, 0.5, 0.5, 0.5, 5.0, 0.5, 0.5, 0.5, 0.5, 0.5, 0.0, 5.0]
   expect send(edit state, batches_with_means(21, means)) == "OK raised=4 withdrawn=0"
-  expect listed(edit state, "EPISODES m {each("open", "all")}") == ["21..30", "32..32"]
+  expect column(send(edit state, "EPISODES m {each("open", "all")}"), "batches")
+    == ["21..30", "32..32"]
   for batch in 21..=30 {
     expect send(edit state, "EPISODE m {batch}").starts_with("OK 3\n")
   }
@@ -43,14 +39,14 @@ test "a recalibration cuts an episode before the batch that holds its result, on
     "RESULT m2 1{" 2".repeat(9)}",
     "RECALIBRATE m {each(4..7)} new lens",
   ])
-  expect listed(edit state, "EPISODES m") == ["1..1", "2..3"]
-  expect listed(edit state, "EPISODES m2") == ["1..3"]
+  expect column(send(edit state, "EPISODES m"), "batches") == ["1..1", "2..3"]
+  expect column(send(edit state, "EPISODES m2"), "batches") == ["1..3"]
 }
 
 test "an episode that begins at or below `after` isn't listed" {
   var state = state_after(["CHART m 2 0 1", "RESULT m 1 2 2 2 2 2", "RESULT m 1000000000000000 2"])
   filter = each("open", "all")
-  expect listed(edit state, "EPISODES m {filter} {each(1..5)}")
+  expect column(send(edit state, "EPISODES m {filter} {each(1..5)}"), "batches")
     == ["500000000000000..500000000000000"]
   expect send(edit state, "EPISODES m {filter} {Int.max_value()}") == "OK 0"
   expect send(edit state, "EPISODE m 1000000000000000") == "ERR no_episode"

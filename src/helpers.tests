@@ -1,4 +1,4 @@
-// Runs requests on a plain State, with no network and no disk.
+// Runs requests on a plain State, with no network and no disk, and reads their replies.
 import server/saved_state
 import ./access { Role }
 import ./commands
@@ -42,15 +42,6 @@ pub fn steady_start() -> List<Text> {
 
 pub fn steady_chart() -> State { state_after(steady_start().map(line => line[..])) }
 
-// Lists a page of m's standing findings, each as its number, trigger, verdict and results.
-pub fn standing(state: State) -> List<Text> {
-  lines = queries.run(state, :findings("m", :standing, 0)).lines().map(line => {
-    line.words().list().first_items(4).map(field => field.cut('=').1 else "").join(" ")
-  })
-
-  copy lines[1..]
-}
-
 fn respond(edit state: State, line: Str, role: Role, stamp: Stamp) -> Text {
   match protocol.parse(line) {
     :query(query) => queries.run(state, query)
@@ -63,4 +54,32 @@ fn respond(edit state: State, line: Str, role: Role, stamp: Stamp) -> Text {
       reply
     }
   }
+}
+
+// ## Reading replies
+
+// Returns what follows `name=` in the line, up to the next space.
+pub fn field(line: Str, name: Str) -> Text {
+  spaced = " {line}"
+  rest = spaced.cut_text(" {name}=").1 else panic("the line has no such field")
+  rest.cut(' ').0
+}
+
+// Returns the lines that follow a listing's `OK n`.
+pub fn lines_of(reply: Str) -> List<Text> {
+  lines = reply.lines()
+  expect lines[0] == "OK {lines.size - 1}"
+  lines[1..].map(line => "{line}")
+}
+
+// Returns that field of each of a listing's lines.
+pub fn column(reply: Str, name: Str) -> List<Text> {
+  lines_of(reply).map(line => field(line, name))
+}
+
+// Returns each listed finding as its number, trigger, verdict and results.
+pub fn summaries(reply: Str) -> List<Text> {
+  lines_of(reply).map(line => {
+    ["finding", "trigger", "verdict", "results"].map(name => field(line, name)).join(" ")
+  })
 }

@@ -3,7 +3,7 @@ import tasks
 import server/scenarios {
   checkpoint, power_loss, send_sigterm, set_disk_fault, start, wait, write_bytes,
 }
-import ./helpers { steady_start }
+import ./helpers { column, steady_start, summaries }
 
 with scenarios
 
@@ -74,8 +74,7 @@ test "the history names the engineer who was signed in" {
     set_up_chart()
     sign_in("bo", "bo")
     expect send("bo", "CORRECT m 2 1 2 typo").starts_with("OK")
-    expect send("ann", "HISTORY m").lines()[1..].map(line => line.words().get(2) else "")
-      == ["by=ann", "by=ann", "by=bo"]
+    expect column(send("ann", "HISTORY m"), "by") == ["ann", "ann", "bo"]
   })
 }
 
@@ -334,7 +333,7 @@ test "a correction that found its work done doesn't undo a later reversal, even 
     sign_in("bo-again", "bo")
     expect send("bo-again", "CORRECT p 1 15 7 typo").starts_with("ERR superseded ")
     expect send("bo-again", "BATCHES p").contains(" values=15,5 ")
-    expect listed("bo-again", "HISTORY p") == up_to(3)
+    expect column(send("bo-again", "HISTORY p"), "entry") == up_to(3)
     expect send("bo-again", "CORRECT p 1 15 7 checked again") == "OK raised=0 withdrawn=1"
   })
 }
@@ -458,14 +457,6 @@ test "whatever fails, a rig's line isn't saved without the engineer's result tha
   })
 }
 
-// Returns the first field of each line that's listed, which is a finding's number or an episode's
-// batches.
-fn listed(connection: Str, request: Str) -> List<Text> {
-  reply = send(connection, request)
-  expect reply.lines()[0] == "OK {reply.lines().size - 1}"
-  reply.lines()[1..].map(line => "{line.cut(' ').0.cut('=').1 else ""}")
-}
-
 fn up_to(last: Int) -> List<Text> { List.filled_by(last, i => "{i + 1}") }
 
 test "a loose clamp is read as one episode, acknowledged, corrected and recalibrated" {
@@ -491,8 +482,8 @@ fn read_the_clamps_episodes() {
   expect send("ann", "RESULT m 61 -1 1 11") == "OK raised=1 withdrawn=0"
   expect send("ann", "STATUS m").ends_with(" standing=13 out-of-spec=1 open=13 open-out-of-spec=1")
   expect send("ann", "CHARTS").ends_with(" standing=13 out-of-spec=1 open=13 open-out-of-spec=1")
-  expect listed("ann", "EPISODE m 25") == up_to(12)
-  expect listed("ann", "EPISODE m 25 10") == ["11", "12"]
+  expect column(send("ann", "EPISODE m 25"), "finding") == up_to(12)
+  expect column(send("ann", "EPISODE m 25 10"), "finding") == ["11", "12"]
   expect send("ann", "EPISODE m 31").starts_with("ERR no_episode ")
   expect send("ann", "EPISODES m") == """
     OK 2
@@ -503,7 +494,7 @@ fn read_the_clamps_episodes() {
 
 fn acknowledge_the_clamp() {
   expect send("ann", "ACKNOWLEDGE m 22 30 11 loose clamp") == "OK acknowledged=9"
-  expect listed("ann", "FINDINGS m open") == ["1", "10", "12", "13"]
+  expect column(send("ann", "FINDINGS m open"), "finding") == ["1", "10", "12", "13"]
   finding = send("ann", "FINDING m 2")
   lines = finding.lines()
   expect lines[0] == "OK 5" and lines[1].ends_with(" status=standing acknowledged=3")
@@ -515,10 +506,10 @@ fn acknowledge_the_clamp() {
 
   expect send("bo", "ACKNOWLEDGE m 21 30 12 clamp tightened") == "OK acknowledged=3"
   expect send("ann", "ACKNOWLEDGE m 21 30 12 clamp tightened") == "OK acknowledged=0"
-  expect listed("ann", "HISTORY m") == up_to(4)
-  expect listed("ann", "EPISODES m") == ["32..32"]
+  expect column(send("ann", "HISTORY m"), "entry") == up_to(4)
+  expect column(send("ann", "EPISODES m"), "batches") == ["32..32"]
   expect send("ann", "EPISODES m all").starts_with("OK 2\nbatches=21..30 findings=12 open=0 ")
-  expect listed("ann", "FINDINGS m") == up_to(13)
+  expect column(send("ann", "FINDINGS m"), "finding") == up_to(13)
 }
 
 fn join_the_clamps_episodes() {
@@ -534,7 +525,7 @@ fn join_the_clamps_episodes() {
 // From here on, ann is on the connection "after".
 fn open_two_findings_again_and_restart() {
   expect send("ann", "CORRECT m 42 5 4.6 misread") == "OK raised=0 withdrawn=0"
-  expect listed("ann", "FINDINGS m open") == ["1", "10"]
+  expect column(send("ann", "FINDINGS m open"), "finding") == ["1", "10"]
   expect send("ann", "FINDINGS m open").lines()[1..].all(line => line.ends_with(" status=standing"))
 
   power_loss()
@@ -542,7 +533,7 @@ fn open_two_findings_again_and_restart() {
   sign_in("after", "ann")
   sign_in("bo-again", "bo")
   expect send("bo-again", "ACKNOWLEDGE m 21 30 12 clamp tightened") == "OK acknowledged=0"
-  expect listed("after", "FINDINGS m open") == ["1", "10"]
+  expect column(send("after", "FINDINGS m open"), "finding") == ["1", "10"]
   expect send("bo-again", "ACKNOWLEDGE m 21 30 12 checked again") == "OK acknowledged=2"
   for number in [1, 10] {
     expect send("after", "FINDINGS m").lines()[number].ends_with(" acknowledged=8")
@@ -557,7 +548,7 @@ fn split_the_clamps_episode() {
   expect send("after", "CORRECT m 63 11 1 extra digit") == "OK raised=0 withdrawn=1"
   expect send("after", "FINDING m 13").lines()[1].ends_with(" status=withdrawn")
   expect send("after", "CORRECT m 63 1 11 it was right") == "OK raised=1 withdrawn=0"
-  expect listed("after", "EPISODES m all 21") == ["30..30", "32..32"]
+  expect column(send("after", "EPISODES m all 21"), "batches") == ["30..30", "32..32"]
   expect send("after", "EPISODES m all") == """
     OK 3
     batches=21..29 findings=10 open=0 latest=10 verdict=unusual values=3..5 triggers=mean-above-limit:9,run-above-center:1
@@ -590,10 +581,10 @@ fn page_through_episodes() {
   expect send("after", "CHART p 2 0 1") == "OK"
   expect send("after", "RESULT p 1{" 2 0 0 0".repeat(150)}") == "OK raised=150 withdrawn=0"
   odd = List<Text>.filled_by(150, i => "{2 * i + 1}..{2 * i + 1}")
-  expect listed("after", "EPISODES p") == odd[..100]
-  expect listed("after", "EPISODES p open 199") == odd[100..]
+  expect column(send("after", "EPISODES p"), "batches") == odd[..100]
+  expect column(send("after", "EPISODES p open 199"), "batches") == odd[100..]
   expect send("after", "ACKNOWLEDGE p 1 240 150 wrong unit") == "OK acknowledged=120"
-  expect listed("after", "EPISODES p") == odd[120..]
+  expect column(send("after", "EPISODES p"), "batches") == odd[120..]
 }
 
 test "engineers who acknowledge at once, and resend, close each finding once and miss a new one" {
@@ -613,7 +604,7 @@ test "engineers who acknowledge at once, and resend, close each finding once and
       ),
     )
     expect replies.sorted() == ["OK acknowledged=0", "OK acknowledged=0", "OK acknowledged=2"]
-    expect listed("ann", "HISTORY m") == up_to(3)
+    expect column(send("ann", "HISTORY m"), "entry") == up_to(3)
     expect send("ann", "EPISODES m").starts_with("OK 1\nbatches=21..23 findings=3 open=1 ")
   })
 }
@@ -651,11 +642,11 @@ test "whatever fails, an acknowledgement is saved whole or not at all, and a con
     was_saved = send("after", "HISTORY m 2") != "OK 0"
     expect was_saved or not reply.starts_with("OK")
     open: List<Text> = if was_saved { ["2"] } else { up_to(3) }
-    expect listed("after", "FINDINGS m open") == open
+    expect column(send("after", "FINDINGS m open"), "finding") == open
     expect send("after", "STATUS m").ends_with(" open={open.size} open-out-of-spec={open.size}")
 
     expect send("after", request) == "OK acknowledged={if was_saved { 0 } else { 2 }}"
-    expect listed("after", "HISTORY m") == up_to(3)
+    expect column(send("after", "HISTORY m"), "entry") == up_to(3)
   })
 }
 
@@ -677,18 +668,15 @@ fn leave_out_a_spoiled_batch_and_restart() {
   baseline = "baseline=1 period=1..21 starts=1 {usual_limits} without=9"
   expect send("before", "RESULT a 1{" -1 1".repeat(8)} 0 9{" -1 1".repeat(12)}").starts_with("OK")
   expect send("before", "APPROVE a 1 21 without 9") == "OK raised=2 withdrawn=0 {baseline}"
-  findings = send("before", "FINDINGS a")
-  expect findings.lines()[1..].map(line => line.words().list()[1..4].join(" ")) == [
-    "trigger=mean-above-limit verdict=unusual results=17..18",
-    "trigger=range-above-limit verdict=unusual results=17..18",
-  ]
+  expect summaries(send("before", "FINDINGS a"))
+    == ["1 mean-above-limit unusual 17..18", "2 range-above-limit unusual 17..18"]
 
   power_loss()
   start([])
   for name in ["ann", "rig"] { sign_in(name, name) }
   expect send("ann", "APPROVE a 1 21 without 9 9") == "OK raised=0 withdrawn=0 {baseline}"
   expect send("ann", "BASELINES a") == "OK 1\n{baseline}"
-  expect listed("ann", "HISTORY a") == up_to(2)
+  expect column(send("ann", "HISTORY a"), "entry") == up_to(2)
 }
 
 // Batch 3 lacks a result, and batch 10 has none.
@@ -734,7 +722,7 @@ fn refuse_bad_approvals() {
     expect send(connection, request).starts_with("ERR {rejection} ")
   }
 
-  expect listed("ann", "HISTORY b") == up_to(2)
+  expect column(send("ann", "HISTORY b"), "entry") == up_to(2)
 }
 
 fn leave_out_the_most_batches() {
@@ -760,7 +748,7 @@ test "engineers who leave a batch out at once make one baseline, whenever that b
       ),
     )
     expect anns == bos and anns.ends_with(" {usual_limits} without=21")
-    expect listed("ann", "BASELINES m") == up_to(2)
+    expect column(send("ann", "BASELINES m"), "baseline") == up_to(2)
     expect rigs == "OK raised=2 withdrawn=0"
     judge = if anns.contains(" starts=21 ") { 2 } else { 1 }
     expect send("ann", "FINDING m 1").contains(" baseline={judge} ")

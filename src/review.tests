@@ -1,17 +1,19 @@
-import ./helpers { batches_with_means, send, standing, state_after, steady_chart, steady_start }
+import ./helpers { batches_with_means, send, state_after, steady_chart, steady_start, summaries }
+
+fn standing(edit state: State) -> List<Text> { summaries(send(edit state, "FINDINGS m")) }
 
 test "a steady machine has no findings" {
   var state = steady_chart()
   expect send(edit state, batches_with_means(21, [3.76, -3.76, 1.0, -1.0]))
     == "OK raised=0 withdrawn=0"
-  expect standing(state) == []
+  expect standing(edit state) == []
 }
 
 test "a sudden shift is unusual, unless one of its results is outside the specification" {
   var state = steady_chart()
   expect send(edit state, "RESULT m 41 8 10") == "OK raised=1 withdrawn=0"
   expect send(edit state, "RESULT m 43 -10.5 -8") == "OK raised=2 withdrawn=0"
-  expect standing(state) == [
+  expect standing(edit state) == [
     "1 mean-above-limit unusual 41..42",
     "2 result-out-of-spec out-of-spec 43..43",
     "3 mean-below-limit out-of-spec 43..44",
@@ -22,15 +24,15 @@ test "a sudden shift is unusual, unless one of its results is outside the specif
 }
 
 test "a result outside the specification is reported with no baseline and no complete batch" {
-  state = state_after(["CHART m 5 -1 1", "RESULT m 7 1.000001"])
-  expect standing(state) == ["1 result-out-of-spec out-of-spec 7..7"]
+  var state = state_after(["CHART m 5 -1 1", "RESULT m 7 1.000001"])
+  expect standing(edit state) == ["1 result-out-of-spec out-of-spec 7..7"]
 }
 
 test "slow drift inside the limits is caught, and each further batch is a finding" {
   var state = steady_chart()
   expect send(edit state, batches_with_means(21, List.filled(8, 0.5))) == "OK raised=0 withdrawn=0"
   expect send(edit state, batches_with_means(29, [0.5, 0.5])) == "OK raised=2 withdrawn=0"
-  expect standing(state)
+  expect standing(edit state)
     == ["1 run-above-center unusual 41..58", "2 run-above-center unusual 43..60"]
 }
 
@@ -39,17 +41,17 @@ test "a late result completes a trend, and sending it again raises nothing" {
   expect send(edit state, batches_with_means(22, [1.0, 1.5, 2.0, 2.5])) == "OK raised=0 withdrawn=0"
   expect send(edit state, batches_with_means(21, [0.5])) == "OK raised=1 withdrawn=0"
   expect send(edit state, batches_with_means(21, [0.5])) == "OK raised=0 withdrawn=0"
-  expect standing(state) == ["1 trend-up unusual 39..50"]
+  expect standing(edit state) == ["1 trend-up unusual 39..50"]
 }
 
-test "a batch with no results interrupts a run, and only shows as a gap in the batches" {
+test "a batch with no results interrupts a run, and is counted as missing, not incomplete" {
   var state = steady_chart()
   for first in [21, 30] {
     expect send(edit state, batches_with_means(first, List.filled(8, 0.5)))
       == "OK raised=0 withdrawn=0"
   }
 
-  expect send(edit state, "STATUS m").contains(" incomplete-batches=0 ")
+  expect send(edit state, "STATUS m").contains(" incomplete-batches=0 missing-batches=1 ")
   expect send(edit state, "BATCHES m 28").starts_with("OK 8\nbatch=30 ")
   expect send(edit state, batches_with_means(29, [0.5])) == "OK raised=9 withdrawn=0"
 }
@@ -58,7 +60,7 @@ test "the first baseline judges what arrived before it was approved" {
   start = steady_start()
   var state = state_after([start[0], start[1], batches_with_means(500, [5.0])])
   expect send(edit state, "APPROVE m 1 20").starts_with("OK raised=1 withdrawn=0 baseline=1 ")
-  expect standing(state) == ["1 mean-above-limit unusual 999..1000"]
+  expect standing(edit state) == ["1 mean-above-limit unusual 999..1000"]
 }
 
 test "the first baseline can't begin further back than one change can review" {
@@ -74,10 +76,10 @@ test "a new baseline clears no finding, and a late batch still meets the old lim
   var state = steady_chart()
   expect send(edit state, batches_with_means(22, List.filled(20, 5.0)))
     == "OK raised=32 withdrawn=0"
-  before = standing(state)
+  before = standing(edit state)
   expect send(edit state, "APPROVE m 22 41").starts_with("OK raised=0 withdrawn=0 ")
   expect send(edit state, batches_with_means(42, [5.0])) == "OK raised=0 withdrawn=0"
-  expect standing(state) == before
+  expect standing(edit state) == before
 
   expect send(edit state, batches_with_means(21, [5.0])) == "OK raised=2 withdrawn=0"
 }
@@ -88,7 +90,8 @@ test "a left-out batch is judged, and is part of a run, even at the start of the
     batches_with_means(1, [5.0] + List.filled(8, 1.0) + List.filled(8, -1.0) + List.filled(4, 0.0)),
   ])
   expect send(edit state, "APPROVE m 1 21 without 1").contains(" starts=1 center=0 ")
-  expect standing(state) == ["1 mean-above-limit unusual 1..2", "2 run-above-center unusual 1..18"]
+  expect standing(edit state)
+    == ["1 mean-above-limit unusual 1..2", "2 run-above-center unusual 1..18"]
 }
 
 test "approving a period again without a spoiled batch leaves the judged batches as they were" {
@@ -101,7 +104,7 @@ test "approving a period again without a spoiled batch leaves the judged batches
 
   // Batches 22 and 23 have the same mean, which is only beyond the new limits.
   expect send(edit state, "RESULT m 45 3 5") == "OK raised=1 withdrawn=0"
-  expect standing(state)
+  expect standing(edit state)
     == ["1 range-above-limit unusual 41..42", "2 mean-above-limit unusual 45..46"]
 }
 
@@ -109,7 +112,7 @@ test "a correction that breaks a run withdraws it, and the finding says why" {
   var state = steady_chart()
   expect send(edit state, batches_with_means(21, List.filled(10, 0.5))).starts_with("OK raised=2")
   expect send(edit state, "CORRECT m 42 1.5 0.5 misread  dial") == "OK raised=0 withdrawn=1"
-  expect standing(state) == ["2 run-above-center unusual 43..60"]
+  expect standing(edit state) == ["2 run-above-center unusual 43..60"]
   expect send(edit state, "FINDINGS m withdrawn").starts_with("OK 1\nfinding=1 ")
 
   report = send(edit state, "FINDING m 1")
@@ -122,14 +125,14 @@ test "a pattern that comes back is a new finding" {
   expect send(edit state, "RESULT m 41 4 5") == "OK raised=1 withdrawn=0"
   expect send(edit state, "CORRECT m 42 5 0 typo") == "OK raised=0 withdrawn=1"
   expect send(edit state, "CORRECT m 42 0 5 it was right") == "OK raised=1 withdrawn=0"
-  expect standing(state) == ["2 mean-above-limit unusual 41..42"]
+  expect standing(edit state) == ["2 mean-above-limit unusual 41..42"]
 }
 
 test "a finding that survives a correction takes the new value, and the verdict that goes with it" {
   var state = steady_chart()
   expect send(edit state, "RESULT m 41 8 11") == "OK raised=2 withdrawn=0"
   expect send(edit state, "CORRECT m 42 11 9 typo") == "OK raised=0 withdrawn=1"
-  expect standing(state) == ["2 mean-above-limit unusual 41..42"]
+  expect standing(edit state) == ["2 mean-above-limit unusual 41..42"]
   expect send(edit state, "FINDING m 2").ends_with("\nresult=42 value=9 spec=within")
   expect send(edit state, "FINDINGS m out-of-spec") == "OK 0"
 }
@@ -138,7 +141,7 @@ test "a run starts again at a recalibration" {
   var state = steady_chart()
   expect send(edit state, "RECALIBRATE m 49 new lens") == "OK raised=0 withdrawn=0"
   expect send(edit state, batches_with_means(21, List.filled(13, 0.5))).starts_with("OK")
-  expect standing(state) == ["1 run-above-center unusual 49..66"]
+  expect standing(edit state) == ["1 run-above-center unusual 49..66"]
 }
 
 test "a recalibration that's recorded late withdraws the runs that span it, and nothing else" {
@@ -147,7 +150,7 @@ test "a recalibration that's recorded late withdraws the runs that span it, and 
   expect send(edit state, batches_with_means(21, means)) == "OK raised=3 withdrawn=0"
   expect send(edit state, "RECALIBRATE m 60 new lens") == "OK raised=0 withdrawn=1"
   expect send(edit state, "RECALIBRATE m 60 new lens") == "OK raised=0 withdrawn=0"
-  expect standing(state)
+  expect standing(edit state)
     == ["1 run-above-center unusual 41..58", "2 mean-above-limit unusual 59..60"]
   expect send(edit state, "FINDING m 3")
     .ends_with("event=recalibrated before-result=60 note=new lens")
@@ -166,6 +169,6 @@ test "another chart's recalibration interrupts nothing" {
 test "patterns are found and withdrawn at the highest result numbers" {
   var state = steady_chart()
   expect send(edit state, "RESULT m 999999999999983{" 1".repeat(18)}") == "OK raised=1 withdrawn=0"
-  expect standing(state) == ["1 run-above-center unusual 999999999999983..1000000000000000"]
+  expect standing(edit state) == ["1 run-above-center unusual 999999999999983..1000000000000000"]
   expect send(edit state, "RECALIBRATE m 1000000000000000 new lens") == "OK raised=0 withdrawn=1"
 }

@@ -42,3 +42,8 @@ class Client:
         reply = self.ask(request)
         print(f"{time.monotonic() - start:6.3f} s  {request[:30]}")
         return reply
+
+
+# Returns what follows `name=` in the line, up to the next space.
+def field(line, name):
+    return next(word.partition("=")[2] for word in line.split() if word.startswith(f"{name}="))

@@ -4,7 +4,7 @@
 import time
 from concurrent.futures import ThreadPoolExecutor
 
-from harness import ENGINEER, RIG, Client, start_server
+from harness import ENGINEER, RIG, Client, field, start_server
 
 
 # Each of the 2,500 batches is higher than the last, so nearly all of them end a trend and a run,
@@ -21,7 +21,7 @@ def approve_the_largest_backlog(ann):
     assert reply.startswith(f"OK raised={beyond + runs + trends} "), reply
 
     run = next(line for line in ann.timed("FINDINGS climb") if "trigger=run" in line)
-    assert len(ann.timed(f"FINDING climb {run.split()[0].split('=')[1]}")) == 1 + 9 + 90
+    assert len(ann.timed(f"FINDING climb {field(run, 'finding')}")) == 1 + 9 + 90
     assert ann.timed("RECALIBRATE climb 20001 " + "x" * 4_000) == "OK raised=0 withdrawn=13"
 
 
@@ -158,7 +158,7 @@ def acknowledge_alternating_findings(ann):
 
     listed = [0]
     while page := ann.ask(f"FINDINGS turns open {listed[-1]}"):
-        listed += [int(line.split()[0].split("=")[1]) for line in page]
+        listed += [int(field(line, "finding")) for line in page]
     assert listed[1:] == sorted([5, *range(2, 10_005, 2)])
     assert ann.ask("FINDINGS turns")[6].endswith(" acknowledged=2\n")
 
