@@ -1,9 +1,8 @@
 // Sends random requests to both the commands and the model in model.tests, and compares all that an
 // engineer can read of the findings after each one.
 import random
-import server/saved_state
 import ./access { Role }
-import ./helpers { field, lines_of, send }
+import ./helpers { broken_rule, field, lines_of, send }
 import ./marks
 import ./model { Model, decimal, million }
 import ./spans
@@ -509,10 +508,7 @@ fn pack_new_marks(before: State, edit state: State, name: Name, max_marks: Int) 
   closed = added.flat_map(((_, mark)) => mark.spans())
   out_of_spec = state.findings.all_with_key(it => it.listed_in, (name, "out_of_spec")).keys()
   marks.add(edit state, name, closed, spans.group(out_of_spec.map(key => key.1)), entry, max_marks)
-
-  var tx = saved_state.fake_tx("", Moment.epoch())
-  saved_state.run_rules(before, state, edit tx)
-  expect tx.broken_rule is none
+  expect broken_rule(before, state) == ""
 }
 
 test "however the findings of a chart's parts alternate, marks with gaps close the model's" (

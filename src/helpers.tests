@@ -42,14 +42,20 @@ pub fn steady_start() -> List<Text> {
 
 pub fn steady_chart() -> State { state_after(steady_start().map(line => line[..])) }
 
+// Returns the first of the store's rules that the change breaks, or "" if there's none.
+pub fn broken_rule(before: State, after: State, now: Moment = Moment.epoch()) -> Text {
+  var tx = saved_state.fake_tx("", now)
+  saved_state.run_rules(before, after, edit tx)
+  tx.broken_rule?.text() else ""
+}
+
 fn respond(edit state: State, line: Str, role: Role, stamp: Stamp) -> Text {
   match protocol.parse(line) {
     :query(query) => queries.run(state, query)
     :command(command) => {
-      var draft = copy state, tx = saved_state.fake_tx("", stamp.at)
+      var draft = copy state
       reply = commands.run(edit draft, command, role, stamp)
-      saved_state.run_rules(state, draft, edit tx)
-      expect tx.broken_rule is none
+      expect broken_rule(state, draft, stamp.at) == ""
       state = draft
       reply
     }

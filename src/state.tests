@@ -1,32 +1,31 @@
 // These tests break each rule in `State.rules` on purpose, which the commands never do.
 import ./charts { Specification }
 import ./findings { Trigger }
-import ./helpers { batches_with_means, send, state_after, steady_chart, steady_start }
+import ./helpers { batches_with_means, broken_rule, send, state_after, steady_chart, steady_start }
 import ./history { Event, Recalibration, Stamp }
 import ./units { BatchSize, Value }
 
-// Returns the rule that an edit breaks, or "" if there's none. The chart has 30 batches and a
-// recalibration before result 5. Finding 1 is a run that was withdrawn, and 2 is one of results 43
-// to 60. The history's last entry, 5, corrected result 50.
-fn rule_broken_by(make_edit: fn(edit State)) -> Text {
-  var before = steady_chart()
+// Returns the rule that's broken by making the edit in that state, or "" if there's none.
+fn rule_broken_in(before: State, make_edit: fn(edit State)) -> Text {
+  var after = copy before
+  make_edit(edit after)
+  broken_rule(before, after)
+}
+
+// The chart m has 30 batches and a recalibration before result 5. Finding 1 is a run that was
+// withdrawn, and 2 is one of results 43 to 60. The history's last entry, 5, corrected result 50.
+fn chart_with_a_run() -> State {
+  var state = steady_chart()
   for line in [
     batches_with_means(21, List.filled(10, 0.5)),
     "CORRECT m 42 1.5 0 typo",
     "RECALIBRATE m 5 new",
     "CORRECT m 50 1.5 2 typo",
   ] {
-    expect send(edit before, line).starts_with("OK")
+    expect send(edit state, line).starts_with("OK")
   }
 
-  rule_broken_in(before, make_edit)
-}
-
-fn rule_broken_in(before: State, make_edit: fn(edit State)) -> Text {
-  var after = copy before, tx = saved_state.fake_tx("", Moment.epoch())
-  make_edit(edit after)
-  saved_state.run_rules(before, after, edit tx)
-  tx.broken_rule?.text() else ""
+  state
 }
 
 fn add_baseline(edit state: State, starts: BatchNumber) {
@@ -69,19 +68,23 @@ fn edit_the_run(edit state: State, make_edit: fn(edit Finding)) {
 }
 
 test "approved limits can't be edited, removed or replaced for a judged batch" {
-  expect rule_broken_by(state => {
+  expect rule_broken_in(chart_with_a_run(), state => {
     _ = state.baselines.update(("m", 1, 1), baseline => { baseline.limits.upper = 9 })
   }).contains("approved limits")
 
-  expect rule_broken_by(state => state.baselines.remove(("m", 1, 1))).contains("approved limits")
-  expect rule_broken_by(state => add_baseline(edit state, 30)).contains("other limits")
-  expect rule_broken_by(state => add_baseline(edit state, 31)) == ""
+  expect rule_broken_in(chart_with_a_run(), state => state.baselines.remove(("m", 1, 1)))
+    .contains("approved limits")
+  expect rule_broken_in(chart_with_a_run(), state => add_baseline(edit state, 30))
+    .contains("other limits")
+  expect rule_broken_in(chart_with_a_run(), state => add_baseline(edit state, 31)) == ""
 }
 
 test "a result can't be removed, or changed off the record" {
-  expect rule_broken_by(state => state.batches.remove(("m", 1))).contains("what a rig sent")
-  expect rule_broken_by(state => state.batches.put(("m", 1), Batch(2))).contains("what a rig sent")
-  expect rule_broken_by(state => {
+  expect rule_broken_in(chart_with_a_run(), state => state.batches.remove(("m", 1)))
+    .contains("what a rig sent")
+  expect rule_broken_in(chart_with_a_run(), state => state.batches.put(("m", 1), Batch(2)))
+    .contains("what a rig sent")
+  expect rule_broken_in(chart_with_a_run(), state => {
     _ = state.batches.update(("m", 1), batch => batch.correct(0, -1, 0)) catch _ {
       panic("it's -1")
     }
@@ -90,12 +93,12 @@ test "a result can't be removed, or changed off the record" {
 
 test "a batch can't be saved with the wrong size, or with no chart" {
   (name, size) = each<(Name, BatchSize)>(("m", 3), ("n", 2))
-  expect rule_broken_by(state => state.batches.put((name, 99), Batch(size)))
+  expect rule_broken_in(chart_with_a_run(), state => state.batches.put((name, 99), Batch(size)))
     .contains("chart's size")
 }
 
 test "a correction's entry has to name the chart, the result and both of its values" {
-  expect rule_broken_by(state => {
+  expect rule_broken_in(chart_with_a_run(), state => {
     overwrite(edit state, 1, -1, 0)
     _ = log(edit state, correction(1, -1, 0))
   }) == ""
@@ -108,7 +111,7 @@ test "a correction's entry has to name the chart, the result and both of its val
     ("m", correction(1, -1, 2)),
     ("m", :approved(1)),
   )
-  expect rule_broken_by(state => {
+  expect rule_broken_in(chart_with_a_run(), state => {
     overwrite(edit state, 1, -1, 0)
     _ = log(edit state, event, name)
   }).contains("recorded correction")
@@ -116,7 +119,7 @@ test "a correction's entry has to name the chart, the result and both of its val
 
 test "one entry doesn't cover a second result, even one that has just arrived" {
   (number, from) = each<(ResultNumber, Value)>((2, 1), (39, -1), (99, -1))
-  expect rule_broken_by(state => {
+  expect rule_broken_in(chart_with_a_run(), state => {
     overwrite(edit state, 1, -1, 0)
     overwrite(edit state, number, from, 0)
     _ = log(edit state, correction(1, -1, 0))
@@ -130,13 +133,20 @@ test "the history can't record a correction or a recalibration that wasn't carri
     correction(99, 0, 1),
     :recalibrated(Recalibration { before_result: 50, note: "new lens" }),
   )
-  expect rule_broken_by(state => { _ = log(edit state, event) }).contains("has happened")
+  expect rule_broken_in(chart_with_a_run(), state => { _ = log(edit state, event) })
+    .contains("has happened")
 }
 
 test "a standing run can't span a recalibration, whichever is saved second" {
-  expect rule_broken_by(state => state.recalibrations.put(("m", each(44, 60)), 1)).contains("spans")
-  expect rule_broken_by(state => state.recalibrations.put(("m", each(43, 61)), 1)) == ""
-  expect rule_broken_by(state => {
+  expect rule_broken_in(
+    chart_with_a_run(),
+    state => state.recalibrations.put(("m", each(44, 60)), 1),
+  ).contains("spans")
+  expect rule_broken_in(
+    chart_with_a_run(),
+    state => state.recalibrations.put(("m", each(43, 61)), 1),
+  ) == ""
+  expect rule_broken_in(chart_with_a_run(), state => {
     // This run begins before the chart's recalibration at result 5, and ends after it.
     var finding = the_run(state)
     finding.signal.measurements.first = 3
@@ -146,30 +156,34 @@ test "a standing run can't span a recalibration, whichever is saved second" {
 }
 
 test "a finding can't be removed, moved to other results or brought back" {
-  expect rule_broken_by(state => state.findings.remove(("m", 2))).contains("a finding keeps")
-  expect rule_broken_by(state => {
+  expect rule_broken_in(chart_with_a_run(), state => state.findings.remove(("m", 2)))
+    .contains("a finding keeps")
+  expect rule_broken_in(chart_with_a_run(), state => {
     _ = state.findings.update(("m", 2), finding => { finding.signal.measurements.first = 45 })
   }).contains("a finding keeps")
 
-  expect rule_broken_by(state => {
+  expect rule_broken_in(chart_with_a_run(), state => {
     _ = state.findings.update(("m", 1), finding => { finding.withdrawn_by = none })
   }).contains("a finding keeps")
 }
 
 test "a finding keeps its trigger, its count of results, its batch, its specification and its time" {
   part = each(0..6)
-  expect rule_broken_by(state => edit_the_run(edit state, finding => match part {
-    0 => finding.signal.trigger = :pattern(:run_below)
-    1 => finding.signal.measurements.values.truncate(16)
-    2 => finding.signal.measurements.values.push(1)
-    3 => finding.batch = 29
-    4 => finding.specification = Specification { low: -10, high: 1 }
-    else => finding.raised += 1s
-  })).contains("a finding keeps")
+  expect rule_broken_in(
+    chart_with_a_run(),
+    state => edit_the_run(edit state, finding => match part {
+      0 => finding.signal.trigger = :pattern(:run_below)
+      1 => finding.signal.measurements.values.truncate(16)
+      2 => finding.signal.measurements.values.push(1)
+      3 => finding.batch = 29
+      4 => finding.specification = Specification { low: -10, high: 1 }
+      else => finding.raised += 1s
+    }),
+  ).contains("a finding keeps")
 }
 
 test "a finding is withdrawn with the values that it last stood with" {
-  expect rule_broken_by(state => {
+  expect rule_broken_in(chart_with_a_run(), state => {
     cause = recalibrate(edit state, 50)
     edit_the_run(edit state, finding => {
       finding.withdrawn_by = cause
@@ -180,7 +194,7 @@ test "a finding is withdrawn with the values that it last stood with" {
 
 test "a new finding can't be withdrawn already, or have another specification or batch" {
   part = each(0..4)
-  expect rule_broken_by(state => {
+  expect rule_broken_in(chart_with_a_run(), state => {
     var finding = the_run(state)
     match part {
       0 => finding.withdrawn_by = 3
@@ -198,7 +212,7 @@ test "a new finding can't be withdrawn already, or have another specification or
 
 test "a withdrawal has to name a new entry that's about the finding's results" {
   (before_result, is_inside) = each((43, false), (44, true), (60, true), (61, false))
-  broken = rule_broken_by(state => {
+  broken = rule_broken_in(chart_with_a_run(), state => {
     cause = recalibrate(edit state, before_result)
     edit_the_run(edit state, finding => { finding.withdrawn_by = cause })
   })
@@ -208,7 +222,7 @@ test "a withdrawal has to name a new entry that's about the finding's results" {
 
 test "a withdrawal can't name an old entry, a correction of another result or a missing entry" {
   cause = each(5, 6, 7)
-  expect rule_broken_by(state => {
+  expect rule_broken_in(chart_with_a_run(), state => {
     overwrite(edit state, 42, 0, -1)
     expect log(edit state, correction(42, 0, -1)) == 6
     edit_the_run(edit state, finding => { finding.withdrawn_by = cause })
@@ -220,21 +234,21 @@ const out_of_step = "the standing findings are just those in the data"
 test "a standing finding can't keep a value that was corrected, whether or not its pattern is left" {
   (number, from) = each<(ResultNumber, Value)>((43, -0.5), (52, 1.5), (60, 1.5))
   to: Value = from + each<Value>(0.000001, -1)
-  expect rule_broken_by(state => {
+  expect rule_broken_in(chart_with_a_run(), state => {
     overwrite(edit state, number, from, to)
     _ = log(edit state, correction(number, from, to))
   }) == out_of_step
 }
 
 test "a finding can't be given a value that its result doesn't have" {
-  expect rule_broken_by(state => edit_the_run(edit state, finding => {
+  expect rule_broken_in(chart_with_a_run(), state => edit_the_run(edit state, finding => {
     finding.signal.measurements.values[each(0, 17)] = 1
   })) == out_of_step
 }
 
 test "a finding can't be made up, or raised twice" {
   trigger = each<Trigger>(:pattern(:run_above), :pattern(:run_below), :outside_specification)
-  expect rule_broken_by(state => {
+  expect rule_broken_in(chart_with_a_run(), state => {
     var finding = the_run(state)
     finding.signal.trigger = trigger
     state.add_finding("m", finding)
@@ -242,12 +256,13 @@ test "a finding can't be made up, or raised twice" {
 }
 
 test "a result can't be saved without the finding that it calls for" {
-  expect rule_broken_by(state => overwrite(edit state, 99, 10, 10)) == ""
-  expect rule_broken_by(state => overwrite(edit state, 99, 11, 11)) == out_of_step
+  expect rule_broken_in(chart_with_a_run(), state => overwrite(edit state, 99, 10, 10)) == ""
+  expect rule_broken_in(chart_with_a_run(), state => overwrite(edit state, 99, 11, 11))
+    == out_of_step
 
   // This batch is beyond a limit, and the next one continues the run.
   (first, value) = each<(ResultNumber, Value)>((99, 4), (61, 1))
-  expect rule_broken_by(state => {
+  expect rule_broken_in(chart_with_a_run(), state => {
     for number in first..=first + 1 { overwrite(edit state, number, value, value) }
   }) == out_of_step
 }
@@ -277,7 +292,7 @@ test "a first baseline can't be saved without the findings in the batches that i
 
 test "a finding whose pattern survives a correction can't be withdrawn, even to be raised again" {
   is_raised_again = each(false, true)
-  broken = rule_broken_by(state => {
+  broken = rule_broken_in(chart_with_a_run(), state => {
     overwrite(edit state, 60, 1.5, 2)
     cause = log(edit state, correction(60, 1.5, 2))
     var updated = the_run(state)
@@ -290,14 +305,15 @@ test "a finding whose pattern survives a correction can't be withdrawn, even to 
 }
 
 test "charts, recalibrations and the history can't be removed" {
-  expect rule_broken_by(state => state.charts.remove("m")).contains("a chart's")
-  expect rule_broken_by(state => state.recalibrations.remove(("m", 5)))
+  expect rule_broken_in(chart_with_a_run(), state => state.charts.remove("m")).contains("a chart's")
+  expect rule_broken_in(chart_with_a_run(), state => state.recalibrations.remove(("m", 5)))
     .contains("a recalibration is")
-  expect rule_broken_by(state => state.history.remove(("m", 1))).contains("history")
+  expect rule_broken_in(chart_with_a_run(), state => state.history.remove(("m", 1)))
+    .contains("history")
 }
 
 test "a confirmed correction can't be forgotten" {
-  expect rule_broken_by(state => {
+  expect rule_broken_in(chart_with_a_run(), state => {
     state.confirmed_corrections.remove(state.confirmed_corrections.all().keys()[0])
   }).contains("never forgotten")
 }
