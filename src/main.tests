@@ -3,39 +3,13 @@ import tasks
 import server/scenarios {
   checkpoint, power_loss, send_sigterm, set_disk_fault, start, wait, write_bytes,
 }
-import ./helpers { column, steady_start, summaries }
+import ./helpers { column, summaries }
+import ./scenes/harness {
+  cut_power_and_restart, passphrase, reconnect, send, set_up, set_up_chart, sign_in, token_of,
+  with_server,
+}
 
 with scenarios
-
-fn with_server(scenario: fn()) {
-  tokens =
-    ["ann", "bo", "rig"].map(name => "{name}:{token_of(name)}").join(",") + ",old-rig:{passphrase}"
-  scenarios.run(
-    main,
-    settings: ["TOKENS={tokens}", "--listen", "127.0.0.1:8090", "--engineer=ann", "--engineer=bo"],
-    scenario,
-  )
-}
-
-const passphrase = "four words  make this"
-
-fn token_of(name: Str) -> Text { "the-secret-token-of-{name}" }
-
-// Sends a request on the named connection, which stays open. Returns the reply, which is empty if
-// there wasn't one.
-fn send(connection: Str, request: Str) -> Text {
-  write_bytes(connection, "{request}\n", 10s).bytes().utf8_lossy().trim_end()
-}
-
-fn sign_in(connection: Str, name: Str) {
-  expect send(connection, "AUTH {token_of(name)}").starts_with("OK {name} ")
-}
-
-// Signs in ann and the rig, on connections with their names, and makes the helpers' chart m.
-fn set_up_chart() {
-  for name in ["ann", "rig"] { sign_in(name, name) }
-  for request in steady_start() { expect send("ann", request).starts_with("OK") }
-}
 
 test "nothing is run for a client without a token" {
   with_server(() => {
@@ -72,7 +46,6 @@ test "a token with spaces in it signs in" {
 test "the history names the engineer who was signed in" {
   with_server(() => {
     set_up_chart()
-    sign_in("bo", "bo")
     expect send("bo", "CORRECT m 2 1 2 typo").starts_with("OK")
     expect column(send("ann", "HISTORY m"), "by") == ["ann", "ann", "bo"]
   })
@@ -103,12 +76,10 @@ test "a rig can't do an engineer's work" {
 
 test "a chart survives a power failure" {
   with_server(() => {
-    sign_in("before", "ann")
-    expect send("before", "CHART m 2 -50 50") == "OK"
-    power_loss()
-    start([])
-    sign_in("after", "ann")
-    expect send("after", "STATUS m").starts_with("OK chart=m batch-size=2 spec=-50..50")
+    set_up([])
+    expect send("ann", "CHART m 2 -50 50") == "OK"
+    cut_power_and_restart()
+    expect send("ann", "STATUS m").starts_with("OK chart=m batch-size=2 spec=-50..50")
   })
 }
 
@@ -149,10 +120,8 @@ test "limits, findings and the history survive a power failure" {
     before = requests.map(request => send("ann", request))
     expect before.all(reply => reply.starts_with("OK"))
 
-    power_loss()
-    start([])
-    sign_in("after", "bo")
-    expect requests.map(request => send("after", request)) == before
+    cut_power_and_restart()
+    expect requests.map(request => send("bo", request)) == before
   })
 }
 
@@ -193,7 +162,6 @@ test "rigs that complete a batch at once, and repeat each other, raise its findi
 test "of two engineers who correct a result at once, only one succeeds" {
   with_server(() => {
     set_up_chart()
-    sign_in("bo", "bo")
     replies = simulate(
       only: [],
       () => tasks.map(
@@ -235,14 +203,18 @@ test "a resend that overtakes a slow write counts once, and is only confirmed on
     power_loss()
     set_disk_fault(:ok)
     start([])
-    sign_in("after", "ann")
-    expect send("after", "HISTORY m 2").starts_with("OK 1\n")
-    expect send("after", "FINDINGS m") == "OK 0"
+    reconnect()
+    expect send("ann", "HISTORY m 2").starts_with("OK 1\n")
+    expect send("ann", "FINDINGS m") == "OK 0"
   })
 }
 
-// A write goes on after its client is cut off, and a read doesn't see it until it's on disk.
-fn let_writes_finish() { wait(10s) }
+// Call this after a simulated fault. A write goes on after its client is cut off, and a read
+// doesn't see it until it's on disk.
+fn let_writes_finish_and_reconnect() {
+  wait(10s)
+  reconnect()
+}
 
 // This runs many times, each with a different fault inside `simulate`: a crash, a power loss, a
 // full disk or a failed sync, at each write and sync in turn.
@@ -250,16 +222,14 @@ test "whatever fails, a result is saved with its finding or not at all, and a co
   with_server(() => {
     set_up_chart()
     reply = simulate(() => send("rig", "RESULT m 41 4 5"))
-    let_writes_finish()
+    let_writes_finish_and_reconnect()
 
-    sign_in("after", "ann")
-    status = send("after", "STATUS m")
+    status = send("ann", "STATUS m")
     was_saved = status.contains(" last-result=42 ") and status.contains(" standing=1 ")
     was_dropped = status.contains(" last-result=40 ") and status.contains(" standing=0 ")
     expect was_saved or (was_dropped and not reply.starts_with("OK"))
 
-    expect send("after", "RESULT m 41 4 5")
-      == "OK raised={if was_saved { 0 } else { 1 }} withdrawn=0"
+    expect send("ann", "RESULT m 41 4 5") == "OK raised={if was_saved { 0 } else { 1 }} withdrawn=0"
   })
 }
 
@@ -269,17 +239,16 @@ test "whatever fails, a withdrawal is saved with its cause or not at all, and a 
     expect send("rig", "RESULT m 41{" 1".repeat(18)}") == "OK raised=1 withdrawn=0"
     request = each("CORRECT m 50 1 -1 typo", "RECALIBRATE m 50 new lens")
     reply = simulate(() => send("ann", request))
-    let_writes_finish()
+    let_writes_finish_and_reconnect()
 
-    sign_in("after", "ann")
-    was_saved = send("after", "HISTORY m 2") != "OK 0"
+    was_saved = send("ann", "HISTORY m 2") != "OK 0"
     expect was_saved or not reply.starts_with("OK")
-    expect send("after", "FINDING m 1").contains(" status=withdrawn\n") == was_saved
-    expect send("after", "BATCHES m 24").contains(" values=1,-1 ")
+    expect send("ann", "FINDING m 1").contains(" status=withdrawn\n") == was_saved
+    expect send("ann", "BATCHES m 24").contains(" values=1,-1 ")
       == (was_saved and request.starts_with("CORRECT"))
 
-    expect send("after", request) == "OK raised=0 withdrawn={if was_saved { 0 } else { 1 }}"
-    expect send("after", "HISTORY m 2").starts_with("OK 1\n")
+    expect send("ann", request) == "OK raised=0 withdrawn={if was_saved { 0 } else { 1 }}"
+    expect send("ann", "HISTORY m 2").starts_with("OK 1\n")
   })
 }
 
@@ -305,53 +274,46 @@ test "a correction that races the end of a run and a resend leaves the run with 
 test "a correction that's sent again doesn't undo a colleague's reversal of it" {
   with_server(() => {
     set_up_chart()
-    sign_in("bo", "bo")
     expect send("rig", "RESULT m 41 11") == "OK raised=1 withdrawn=0"
     expect send("ann", "CORRECT m 41 11 1 typo") == "OK raised=0 withdrawn=1"
     expect send("bo", "CORRECT m 41 1 11 it was real") == "OK raised=1 withdrawn=0"
 
-    power_loss()
-    start([])
-    sign_in("ann-again", "ann")
-    expect send("ann-again", "CORRECT m 41 11 1 typo").starts_with("ERR superseded ")
-    expect send("ann-again", "STATUS m").ends_with(" out-of-spec=1 open=1 open-out-of-spec=1")
-    expect send("ann-again", "CORRECT m 41 11 1 checked with bo") == "OK raised=0 withdrawn=1"
+    cut_power_and_restart()
+    expect send("ann", "CORRECT m 41 11 1 typo").starts_with("ERR superseded ")
+    expect send("ann", "STATUS m").ends_with(" out-of-spec=1 open=1 open-out-of-spec=1")
+    expect send("ann", "CORRECT m 41 11 1 checked with bo") == "OK raised=0 withdrawn=1"
   })
 }
 
 test "a correction that found its work done doesn't undo a later reversal, even after a restart" {
   with_server(() => {
-    for name in ["ann", "bo"] { sign_in(name, name) }
+    set_up([])
     expect send("ann", "CHART p 2 -10 10") == "OK"
     expect send("ann", "RESULT p 1 15 5") == "OK raised=1 withdrawn=0"
     expect send("ann", "CORRECT p 1 15 7 typo") == "OK raised=0 withdrawn=1"
     expect send("bo", "CORRECT p 1 15 7 typo") == "OK raised=0 withdrawn=0"
     expect send("ann", "CORRECT p 1 7 15 it was real") == "OK raised=1 withdrawn=0"
 
-    power_loss()
-    start([])
-    sign_in("bo-again", "bo")
-    expect send("bo-again", "CORRECT p 1 15 7 typo").starts_with("ERR superseded ")
-    expect send("bo-again", "BATCHES p").contains(" values=15,5 ")
-    expect column(send("bo-again", "HISTORY p"), "entry") == up_to(3)
-    expect send("bo-again", "CORRECT p 1 15 7 checked again") == "OK raised=0 withdrawn=1"
+    cut_power_and_restart()
+    expect send("bo", "CORRECT p 1 15 7 typo").starts_with("ERR superseded ")
+    expect send("bo", "BATCHES p").contains(" values=15,5 ")
+    expect column(send("bo", "HISTORY p"), "entry") == up_to(3)
+    expect send("bo", "CORRECT p 1 15 7 checked again") == "OK raised=0 withdrawn=1"
   })
 }
 
 test "whatever fails, neither of two engineers who got OK for one correction can make it again" {
   with_server(() => {
     set_up_chart()
-    sign_in("bo", "bo")
     (names, request) = (["ann", "bo"], "CORRECT m 2 1 2 typo")
     replies = simulate(() => tasks.map(names, name => send(name, request)))
-    let_writes_finish()
+    let_writes_finish_and_reconnect()
 
-    for name in names { sign_in("{name}-again", name) }
-    reversal = send("ann-again", "CORRECT m 2 2 1 it was right")
+    reversal = send("ann", "CORRECT m 2 2 1 it was right")
     for i, name in names {
       if not replies[i].starts_with("OK") { continue }
       expect reversal == "OK raised=0 withdrawn=0"
-      expect send("{name}-again", request).starts_with("ERR superseded ")
+      expect send(name, request).starts_with("ERR superseded ")
     }
   })
 }
@@ -360,7 +322,7 @@ const too_far_ahead = "ERR too_far_ahead a rig may begin at most 1000 above last
 
 test "a rig's wild result number doesn't hold up new limits" {
   with_server(() => {
-    for name in ["ann", "rig"] { sign_in(name, name) }
+    set_up([])
     expect send("ann", "CHART m 2 -10 10") == "OK"
     expect send("rig", "RESULT m 1{" -1 1".repeat(20)}") == "OK raised=0 withdrawn=0"
     expect send("ann", "APPROVE m 1 20").starts_with("OK")
@@ -383,12 +345,10 @@ test "a rig's wild result number doesn't hold up new limits" {
     }
 
     // The limit survives a restart, and follows a result whose batch is incomplete.
-    power_loss()
-    start([])
-    sign_in("after", "rig")
-    expect send("after", "RESULT m 2085 0") == too_far_ahead
+    cut_power_and_restart()
+    expect send("rig", "RESULT m 2085 0") == too_far_ahead
     for number in [2084, 3084] {
-      expect send("after", "RESULT m {number} 0") == "OK raised=0 withdrawn=0"
+      expect send("rig", "RESULT m {number} 0") == "OK raised=0 withdrawn=0"
     }
   })
 }
@@ -411,7 +371,7 @@ test "a rig carries on from a high number once an engineer has sent it" {
 
 test "a line that's too far ahead and has another fault is told of that one" {
   with_server(() => {
-    for name in ["ann", "rig"] { sign_in(name, name) }
+    set_up([])
     expect send("ann", "CHART e 5 -1 1") == "OK"
     expect send("rig", "RESULT nowhere 900000 1").starts_with("ERR no_chart ")
     expect send("rig", "RESULT e 900000 abc").starts_with("ERR bad_value ")
@@ -443,16 +403,14 @@ test "whatever fails, a rig's line isn't saved without the engineer's result tha
     (_, reply) = simulate(
       () => tasks.all(() => send("ann", "RESULT m 5000 0"), () => send("rig", "RESULT m 6000 0"))
     )
-    let_writes_finish()
+    let_writes_finish_and_reconnect()
 
-    sign_in("after", "ann")
-    batches = send("after", "BATCHES m 20")
+    batches = send("ann", "BATCHES m 20")
     (has_engineers, has_rigs) = (batches.contains("batch=2500 "), batches.contains("batch=3000 "))
     expect has_engineers or not has_rigs
     expect has_rigs or not reply.starts_with("OK")
 
-    sign_in("rig-again", "rig")
-    expect send("rig-again", "RESULT m 6000 0")
+    expect send("rig", "RESULT m 6000 0")
       == if has_engineers { "OK raised=0 withdrawn=0" } else { too_far_ahead }
   })
 }
@@ -461,7 +419,7 @@ fn up_to(last: Int) -> List<Text> { List.filled_by(last, i => "{i + 1}") }
 
 test "a loose clamp is read as one episode, acknowledged, corrected and recalibrated" {
   with_server(() => {
-    for name in ["ann", "bo"] { sign_in(name, name) }
+    set_up([])
     read_the_clamps_episodes()
     acknowledge_the_clamp()
     join_the_clamps_episodes()
@@ -522,34 +480,30 @@ fn join_the_clamps_episodes() {
   expect send("ann", "STATUS m").ends_with(" standing=14 out-of-spec=1 open=0 open-out-of-spec=0")
 }
 
-// From here on, ann is on the connection "after".
 fn open_two_findings_again_and_restart() {
   expect send("ann", "CORRECT m 42 5 4.6 misread") == "OK raised=0 withdrawn=0"
   expect column(send("ann", "FINDINGS m open"), "finding") == ["1", "10"]
   expect send("ann", "FINDINGS m open").lines()[1..].all(line => line.ends_with(" status=standing"))
 
-  power_loss()
-  start([])
-  sign_in("after", "ann")
-  sign_in("bo-again", "bo")
-  expect send("bo-again", "ACKNOWLEDGE m 21 30 12 clamp tightened") == "OK acknowledged=0"
-  expect column(send("after", "FINDINGS m open"), "finding") == ["1", "10"]
-  expect send("bo-again", "ACKNOWLEDGE m 21 30 12 checked again") == "OK acknowledged=2"
+  cut_power_and_restart()
+  expect send("bo", "ACKNOWLEDGE m 21 30 12 clamp tightened") == "OK acknowledged=0"
+  expect column(send("ann", "FINDINGS m open"), "finding") == ["1", "10"]
+  expect send("bo", "ACKNOWLEDGE m 21 30 12 checked again") == "OK acknowledged=2"
   for number in [1, 10] {
-    expect send("after", "FINDINGS m").lines()[number].ends_with(" acknowledged=8")
+    expect send("ann", "FINDINGS m").lines()[number].ends_with(" acknowledged=8")
   }
 
-  expect send("after", "CORRECT m 42 5 4.6 misread") == "OK raised=0 withdrawn=0"
-  expect send("after", "FINDINGS m open") == "OK 0"
+  expect send("ann", "CORRECT m 42 5 4.6 misread") == "OK raised=0 withdrawn=0"
+  expect send("ann", "FINDINGS m open") == "OK 0"
 }
 
 fn split_the_clamps_episode() {
-  expect send("after", "RECALIBRATE m 60 stage levelled") == "OK raised=0 withdrawn=2"
-  expect send("after", "CORRECT m 63 11 1 extra digit") == "OK raised=0 withdrawn=1"
-  expect send("after", "FINDING m 13").lines()[1].ends_with(" status=withdrawn")
-  expect send("after", "CORRECT m 63 1 11 it was right") == "OK raised=1 withdrawn=0"
-  expect column(send("after", "EPISODES m all 21"), "batches") == ["30..30", "32..32"]
-  expect send("after", "EPISODES m all") == """
+  expect send("ann", "RECALIBRATE m 60 stage levelled") == "OK raised=0 withdrawn=2"
+  expect send("ann", "CORRECT m 63 11 1 extra digit") == "OK raised=0 withdrawn=1"
+  expect send("ann", "FINDING m 13").lines()[1].ends_with(" status=withdrawn")
+  expect send("ann", "CORRECT m 63 1 11 it was right") == "OK raised=1 withdrawn=0"
+  expect column(send("ann", "EPISODES m all 21"), "batches") == ["30..30", "32..32"]
+  expect send("ann", "EPISODES m all") == """
     OK 3
     batches=21..29 findings=10 open=0 latest=10 verdict=unusual values=3..5 triggers=mean-above-limit:9,run-above-center:1
     batches=30..30 findings=1 open=0 latest=11 verdict=unusual values=3..5 triggers=mean-above-limit:1
@@ -558,39 +512,37 @@ fn split_the_clamps_episode() {
 }
 
 fn refuse_bad_acknowledgements() {
-  sign_in("rig", "rig")
   for (connection, request, rejection) in [
     ("rig", "EPISODES m", "forbidden"),
     ("rig", "EPISODE m 32", "forbidden"),
     ("rig", "ACKNOWLEDGE m 32 32 15 fine", "forbidden"),
-    ("after", "ACKNOWLEDGE m 32 32 15", "bad_arguments"),
-    ("after", "ACKNOWLEDGE m 33 32 15 x", "bad_arguments"),
-    ("after", "EPISODES m standing", "bad_arguments"),
-    ("after", "ACKNOWLEDGE m 32 32 0 x", "bad_number"),
-    ("after", "ACKNOWLEDGE nowhere 1 2 1 x", "no_chart"),
-    ("after", "ACKNOWLEDGE m 32 32 16 x", "no_finding"),
+    ("ann", "ACKNOWLEDGE m 32 32 15", "bad_arguments"),
+    ("ann", "ACKNOWLEDGE m 33 32 15 x", "bad_arguments"),
+    ("ann", "EPISODES m standing", "bad_arguments"),
+    ("ann", "ACKNOWLEDGE m 32 32 0 x", "bad_number"),
+    ("ann", "ACKNOWLEDGE nowhere 1 2 1 x", "no_chart"),
+    ("ann", "ACKNOWLEDGE m 32 32 16 x", "no_finding"),
   ] {
     expect send(connection, request).starts_with("ERR {rejection} ")
   }
 
-  expect send("after", "ACKNOWLEDGE m 1 1000000000000000 14 x") == "OK acknowledged=0"
+  expect send("ann", "ACKNOWLEDGE m 1 1000000000000000 14 x") == "OK acknowledged=0"
   expect send("rig", "STATUS m").ends_with(" standing=12 out-of-spec=1 open=1 open-out-of-spec=1")
 }
 
 fn page_through_episodes() {
-  expect send("after", "CHART p 2 0 1") == "OK"
-  expect send("after", "RESULT p 1{" 2 0 0 0".repeat(150)}") == "OK raised=150 withdrawn=0"
+  expect send("ann", "CHART p 2 0 1") == "OK"
+  expect send("ann", "RESULT p 1{" 2 0 0 0".repeat(150)}") == "OK raised=150 withdrawn=0"
   odd = List<Text>.filled_by(150, i => "{2 * i + 1}..{2 * i + 1}")
-  expect column(send("after", "EPISODES p"), "batches") == odd[..100]
-  expect column(send("after", "EPISODES p open 199"), "batches") == odd[100..]
-  expect send("after", "ACKNOWLEDGE p 1 240 150 wrong unit") == "OK acknowledged=120"
-  expect column(send("after", "EPISODES p"), "batches") == odd[120..]
+  expect column(send("ann", "EPISODES p"), "batches") == odd[..100]
+  expect column(send("ann", "EPISODES p open 199"), "batches") == odd[100..]
+  expect send("ann", "ACKNOWLEDGE p 1 240 150 wrong unit") == "OK acknowledged=120"
+  expect column(send("ann", "EPISODES p"), "batches") == odd[120..]
 }
 
 test "engineers who acknowledge at once, and resend, close each finding once and miss a new one" {
   with_server(() => {
     set_up_chart()
-    sign_in("bo", "bo")
     sign_in("ann-again", "ann")
     expect send("rig", "RESULT m 41 4 5 4 5") == "OK raised=2 withdrawn=0"
     (replies, _) = simulate(
@@ -612,7 +564,6 @@ test "engineers who acknowledge at once, and resend, close each finding once and
 test "a correction that races an acknowledgement leaves the finding open just if it's saved second" {
   with_server(() => {
     set_up_chart()
-    sign_in("bo", "bo")
     expect send("rig", "RESULT m 41 11") == "OK raised=1 withdrawn=0"
     replies = simulate(
       only: [],
@@ -634,19 +585,19 @@ test "whatever fails, an acknowledgement is saved whole or not at all, and a con
       expect send("rig", "RESULT m {number} 11") == "OK raised=1 withdrawn=0"
     }
 
+    wait(900ms)  // The store's upkeep, which comes once a second, then meets the faults too.
     request = "ACKNOWLEDGE m 21 22 3 seen"
     reply = simulate(() => send("ann", request))
-    let_writes_finish()
+    let_writes_finish_and_reconnect()
 
-    sign_in("after", "ann")
-    was_saved = send("after", "HISTORY m 2") != "OK 0"
+    was_saved = send("ann", "HISTORY m 2") != "OK 0"
     expect was_saved or not reply.starts_with("OK")
     open: List<Text> = if was_saved { ["2"] } else { up_to(3) }
-    expect column(send("after", "FINDINGS m open"), "finding") == open
-    expect send("after", "STATUS m").ends_with(" open={open.size} open-out-of-spec={open.size}")
+    expect column(send("ann", "FINDINGS m open"), "finding") == open
+    expect send("ann", "STATUS m").ends_with(" open={open.size} open-out-of-spec={open.size}")
 
-    expect send("after", request) == "OK acknowledged={if was_saved { 0 } else { 2 }}"
-    expect column(send("after", "HISTORY m"), "entry") == up_to(3)
+    expect send("ann", request) == "OK acknowledged={if was_saved { 0 } else { 2 }}"
+    expect column(send("ann", "HISTORY m"), "entry") == up_to(3)
   })
 }
 
@@ -654,8 +605,8 @@ const usual_limits = "center=0 mean-limits=-3.76..3.76 range-limits=0..6.534"
 
 test "spoiled and incomplete batches are left out of baselines, and are still judged" {
   with_server(() => {
-    sign_in("before", "ann")
-    for name in ["a", "b", "c"] { expect send("before", "CHART {name} 2 -10 10") == "OK" }
+    set_up([])
+    for name in ["a", "b", "c"] { expect send("ann", "CHART {name} 2 -10 10") == "OK" }
     leave_out_a_spoiled_batch_and_restart()
     leave_out_incomplete_batches()
     replace_a_spoiled_baseline()
@@ -666,14 +617,12 @@ test "spoiled and incomplete batches are left out of baselines, and are still ju
 
 fn leave_out_a_spoiled_batch_and_restart() {
   baseline = "baseline=1 period=1..21 starts=1 {usual_limits} without=9"
-  expect send("before", "RESULT a 1{" -1 1".repeat(8)} 0 9{" -1 1".repeat(12)}").starts_with("OK")
-  expect send("before", "APPROVE a 1 21 without 9") == "OK raised=2 withdrawn=0 {baseline}"
-  expect summaries(send("before", "FINDINGS a"))
+  expect send("ann", "RESULT a 1{" -1 1".repeat(8)} 0 9{" -1 1".repeat(12)}").starts_with("OK")
+  expect send("ann", "APPROVE a 1 21 without 9") == "OK raised=2 withdrawn=0 {baseline}"
+  expect summaries(send("ann", "FINDINGS a"))
     == ["1 mean-above-limit unusual 17..18", "2 range-above-limit unusual 17..18"]
 
-  power_loss()
-  start([])
-  for name in ["ann", "rig"] { sign_in(name, name) }
+  cut_power_and_restart()
   expect send("ann", "APPROVE a 1 21 without 9 9") == "OK raised=0 withdrawn=0 {baseline}"
   expect send("ann", "BASELINES a") == "OK 1\n{baseline}"
   expect column(send("ann", "HISTORY a"), "entry") == up_to(2)
@@ -737,7 +686,6 @@ fn leave_out_the_most_batches() {
 test "engineers who leave a batch out at once make one baseline, whenever that batch is completed" {
   with_server(() => {
     set_up_chart()
-    sign_in("bo", "bo")
     expect send("rig", "RESULT m 41 0") == "OK raised=0 withdrawn=0"
     (anns, bos, rigs) = simulate(
       only: [],
@@ -760,32 +708,24 @@ test "whatever fails, a baseline is saved with its left-out batches or not at al
     set_up_chart()
     request = "APPROVE m 1 22 without 22 21"
     reply = simulate(() => send("ann", request))
-    let_writes_finish()
+    let_writes_finish_and_reconnect()
 
-    sign_in("after", "ann")
-    was_saved = send("after", "HISTORY m 2") != "OK 0"
+    was_saved = send("ann", "HISTORY m 2") != "OK 0"
     expect was_saved or not reply.starts_with("OK")
     baseline = "baseline=2 period=1..22 starts=21 {usual_limits} without=21,22"
-    expect send("after", "BASELINES m 1") == if was_saved { "OK 1\n{baseline}" } else { "OK 0" }
-    expect send("after", request) == "OK raised=0 withdrawn=0 {baseline}"
+    expect send("ann", "BASELINES m 1") == if was_saved { "OK 1\n{baseline}" } else { "OK 0" }
+    expect send("ann", request) == "OK raised=0 withdrawn=0 {baseline}"
   })
 }
 
 test "correcting a spoiled value marks its baseline as outdated, until it's approved again" {
   with_server(() => {
-    sign_in("before", "ann")
     results = "RESULT q 1{" -1 1".repeat(8)} -30 30{" -1 1".repeat(12)}"
-    for request in ["CHART q 2 -100 100", results, "APPROVE q 1 21"] {
-      expect send("before", request).starts_with("OK")
-    }
+    set_up(["CHART q 2 -100 100", results, "APPROVE q 1 21"])
+    expect send("ann", "CORRECT q 17 -30 -1 typo") == "OK raised=1 withdrawn=0 outdated-baseline=1"
+    expect send("ann", "CORRECT q 18 30 1 typo") == "OK raised=0 withdrawn=2 outdated-baseline=1"
 
-    expect send("before", "CORRECT q 17 -30 -1 typo")
-      == "OK raised=1 withdrawn=0 outdated-baseline=1"
-    expect send("before", "CORRECT q 18 30 1 typo") == "OK raised=0 withdrawn=2 outdated-baseline=1"
-
-    power_loss()
-    start([])
-    sign_in("ann", "ann")
+    cut_power_and_restart()
     expect send("ann", "CORRECT q 18 30 1 typo") == "OK raised=0 withdrawn=0 outdated-baseline=1"
     expect send("ann", "RESULT q 43{" 4 6".repeat(5)}") == "OK raised=0 withdrawn=0"
     for request in ["STATUS q", "CHARTS"] {
@@ -800,11 +740,7 @@ test "correcting a spoiled value marks its baseline as outdated, until it's appr
 
 test "a rig that loses every eighth batch raises no run, and sees the missing batches in its status" {
   with_server(() => {
-    for name in ["ann", "rig"] { sign_in(name, name) }
-    for request in ["CHART t 2 -10 10", "RESULT t 1{" -1 1".repeat(20)}", "APPROVE t 1 20"] {
-      expect send("ann", request).starts_with("OK")
-    }
-
+    set_up(["CHART t 2 -10 10", "RESULT t 1{" -1 1".repeat(20)}", "APPROVE t 1 20"])
     for batch in 21..=101 {
       if batch % 8 == 4 { continue }
       expect send("rig", "RESULT t {2 * batch - 1} 2 4") == "OK raised=0 withdrawn=0"
