@@ -83,6 +83,9 @@ pub fn column(reply: Str, name: Str) -> List<Text> {
   lines_of(reply).map(line => field(line, name))
 }
 
+// Returns a column that counts from 1.
+pub fn up_to(last: Int) -> List<Text> { List.filled_by(last, i => "{i + 1}") }
+
 // Returns each listed finding as its number, trigger, verdict and results.
 pub fn summaries(reply: Str) -> List<Text> {
   lines_of(reply).map(line => {

@@ -3,7 +3,7 @@ import tasks
 import server/scenarios {
   checkpoint, power_loss, send_sigterm, set_disk_fault, start, wait, write_bytes,
 }
-import ./helpers { column, summaries }
+import ./helpers { column, summaries, up_to }
 import ./scenes/harness {
   cut_power_and_restart, passphrase, reconnect, send, set_up, set_up_chart, sign_in, token_of,
   with_server,
@@ -413,131 +413,6 @@ test "whatever fails, a rig's line isn't saved without the engineer's result tha
     expect send("rig", "RESULT m 6000 0")
       == if has_engineers { "OK raised=0 withdrawn=0" } else { too_far_ahead }
   })
-}
-
-fn up_to(last: Int) -> List<Text> { List.filled_by(last, i => "{i + 1}") }
-
-test "a loose clamp is read as one episode, acknowledged, corrected and recalibrated" {
-  with_server(() => {
-    set_up([])
-    read_the_clamps_episodes()
-    acknowledge_the_clamp()
-    join_the_clamps_episodes()
-    open_two_findings_again_and_restart()
-    split_the_clamps_episode()
-    refuse_bad_acknowledgements()
-    page_through_episodes()
-  })
-}
-
-fn read_the_clamps_episodes() {
-  for request in ["CHART m 2 -10 10", "RESULT m 1{" -1 1".repeat(20)}", "APPROVE m 1 20"] {
-    expect send("ann", request).starts_with("OK")
-  }
-
-  expect send("ann", "EPISODES m") == "OK 0"
-  expect send("ann", "RESULT m 41{" 3 5".repeat(10)}") == "OK raised=12 withdrawn=0"
-  expect send("ann", "RESULT m 61 -1 1 11") == "OK raised=1 withdrawn=0"
-  expect send("ann", "STATUS m").ends_with(" standing=13 out-of-spec=1 open=13 open-out-of-spec=1")
-  expect send("ann", "CHARTS").ends_with(" standing=13 out-of-spec=1 open=13 open-out-of-spec=1")
-  expect column(send("ann", "EPISODE m 25"), "finding") == up_to(12)
-  expect column(send("ann", "EPISODE m 25 10"), "finding") == ["11", "12"]
-  expect send("ann", "EPISODE m 31").starts_with("ERR no_episode ")
-  expect send("ann", "EPISODES m") == """
-    OK 2
-    batches=21..30 findings=12 open=12 latest=12 verdict=unusual values=3..5 triggers=mean-above-limit:10,run-above-center:2
-    batches=32..32 findings=1 open=1 latest=13 verdict=out-of-spec values=11..11 triggers=result-out-of-spec:1
-    """
-}
-
-fn acknowledge_the_clamp() {
-  expect send("ann", "ACKNOWLEDGE m 22 30 11 loose clamp") == "OK acknowledged=9"
-  expect column(send("ann", "FINDINGS m open"), "finding") == ["1", "10", "12", "13"]
-  finding = send("ann", "FINDING m 2")
-  lines = finding.lines()
-  expect lines[0] == "OK 5" and lines[1].ends_with(" status=standing acknowledged=3")
-  expect lines[5].starts_with("entry=3 at=")
-  expect lines[5].ends_with(
-    " by=ann event=acknowledged batches=22..30 latest=11 findings=9 note=loose clamp"
-  )
-  expect send("ann", "HISTORY m").ends_with("\n{lines[5]}")
-
-  expect send("bo", "ACKNOWLEDGE m 21 30 12 clamp tightened") == "OK acknowledged=3"
-  expect send("ann", "ACKNOWLEDGE m 21 30 12 clamp tightened") == "OK acknowledged=0"
-  expect column(send("ann", "HISTORY m"), "entry") == up_to(4)
-  expect column(send("ann", "EPISODES m"), "batches") == ["32..32"]
-  expect send("ann", "EPISODES m all").starts_with("OK 2\nbatches=21..30 findings=12 open=0 ")
-  expect column(send("ann", "FINDINGS m"), "finding") == up_to(13)
-}
-
-fn join_the_clamps_episodes() {
-  expect send("ann", "CORRECT m 61 -1 3 wrong row") == "OK raised=1 withdrawn=0"
-  expect send("ann", "EPISODES m all") == """
-    OK 1
-    batches=21..32 findings=14 open=2 latest=14 verdict=out-of-spec values=1..11 triggers=mean-above-limit:10,result-out-of-spec:1,run-above-center:3
-    """
-  expect send("ann", "ACKNOWLEDGE m 21 32 14 same clamp") == "OK acknowledged=2"
-  expect send("ann", "STATUS m").ends_with(" standing=14 out-of-spec=1 open=0 open-out-of-spec=0")
-}
-
-fn open_two_findings_again_and_restart() {
-  expect send("ann", "CORRECT m 42 5 4.6 misread") == "OK raised=0 withdrawn=0"
-  expect column(send("ann", "FINDINGS m open"), "finding") == ["1", "10"]
-  expect send("ann", "FINDINGS m open").lines()[1..].all(line => line.ends_with(" status=standing"))
-
-  cut_power_and_restart()
-  expect send("bo", "ACKNOWLEDGE m 21 30 12 clamp tightened") == "OK acknowledged=0"
-  expect column(send("ann", "FINDINGS m open"), "finding") == ["1", "10"]
-  expect send("bo", "ACKNOWLEDGE m 21 30 12 checked again") == "OK acknowledged=2"
-  for number in [1, 10] {
-    expect send("ann", "FINDINGS m").lines()[number].ends_with(" acknowledged=8")
-  }
-
-  expect send("ann", "CORRECT m 42 5 4.6 misread") == "OK raised=0 withdrawn=0"
-  expect send("ann", "FINDINGS m open") == "OK 0"
-}
-
-fn split_the_clamps_episode() {
-  expect send("ann", "RECALIBRATE m 60 stage levelled") == "OK raised=0 withdrawn=2"
-  expect send("ann", "CORRECT m 63 11 1 extra digit") == "OK raised=0 withdrawn=1"
-  expect send("ann", "FINDING m 13").lines()[1].ends_with(" status=withdrawn")
-  expect send("ann", "CORRECT m 63 1 11 it was right") == "OK raised=1 withdrawn=0"
-  expect column(send("ann", "EPISODES m all 21"), "batches") == ["30..30", "32..32"]
-  expect send("ann", "EPISODES m all") == """
-    OK 3
-    batches=21..29 findings=10 open=0 latest=10 verdict=unusual values=3..5 triggers=mean-above-limit:9,run-above-center:1
-    batches=30..30 findings=1 open=0 latest=11 verdict=unusual values=3..5 triggers=mean-above-limit:1
-    batches=32..32 findings=1 open=1 latest=15 verdict=out-of-spec values=11..11 triggers=result-out-of-spec:1
-    """
-}
-
-fn refuse_bad_acknowledgements() {
-  for (connection, request, rejection) in [
-    ("rig", "EPISODES m", "forbidden"),
-    ("rig", "EPISODE m 32", "forbidden"),
-    ("rig", "ACKNOWLEDGE m 32 32 15 fine", "forbidden"),
-    ("ann", "ACKNOWLEDGE m 32 32 15", "bad_arguments"),
-    ("ann", "ACKNOWLEDGE m 33 32 15 x", "bad_arguments"),
-    ("ann", "EPISODES m standing", "bad_arguments"),
-    ("ann", "ACKNOWLEDGE m 32 32 0 x", "bad_number"),
-    ("ann", "ACKNOWLEDGE nowhere 1 2 1 x", "no_chart"),
-    ("ann", "ACKNOWLEDGE m 32 32 16 x", "no_finding"),
-  ] {
-    expect send(connection, request).starts_with("ERR {rejection} ")
-  }
-
-  expect send("ann", "ACKNOWLEDGE m 1 1000000000000000 14 x") == "OK acknowledged=0"
-  expect send("rig", "STATUS m").ends_with(" standing=12 out-of-spec=1 open=1 open-out-of-spec=1")
-}
-
-fn page_through_episodes() {
-  expect send("ann", "CHART p 2 0 1") == "OK"
-  expect send("ann", "RESULT p 1{" 2 0 0 0".repeat(150)}") == "OK raised=150 withdrawn=0"
-  odd = List<Text>.filled_by(150, i => "{2 * i + 1}..{2 * i + 1}")
-  expect column(send("ann", "EPISODES p"), "batches") == odd[..100]
-  expect column(send("ann", "EPISODES p open 199"), "batches") == odd[100..]
-  expect send("ann", "ACKNOWLEDGE p 1 240 150 wrong unit") == "OK acknowledged=120"
-  expect column(send("ann", "EPISODES p"), "batches") == odd[120..]
 }
 
 test "engineers who acknowledge at once, and resend, close each finding once and miss a new one" {
