@@ -1,4 +1,4 @@
-import ./helpers { batches_with_means, send, state_after, steady_chart }
+import ./helpers { batches_with_means, send, state_after, steady_chart, usual_limits }
 import ./units { ResultNumber, Value }
 
 test "a chart can be created again, but not with other settings" {
@@ -42,8 +42,7 @@ test "a listing comes in pages, and keeps to its chart" {
   expect send(edit state, "CHARTS m").starts_with("OK 1\nchart=m2 ")
 }
 
-const first_baseline =
-  "baseline=1 period=1..20 starts=1 center=0 mean-limits=-3.76..3.76 range-limits=0..6.534"
+const first_baseline = "baseline=1 period=1..20 starts=1 {usual_limits}"
 
 test "approved limits don't follow new results, and approving them again changes nothing" {
   var state = steady_chart()

@@ -42,6 +42,9 @@ pub fn steady_start() -> List<Text> {
 
 pub fn steady_chart() -> State { state_after(steady_start().map(line => line[..])) }
 
+// The limits of `steady_chart`, and of any baseline whose batches are all `-1 1`.
+pub const usual_limits = "center=0 mean-limits=-3.76..3.76 range-limits=0..6.534"
+
 // Returns the first of the store's rules that the change breaks, or "" if there's none.
 pub fn broken_rule(before: State, after: State, now: Moment = Moment.epoch()) -> Text {
   var tx = saved_state.fake_tx("", now)

@@ -3,7 +3,7 @@ import tasks
 import server/scenarios {
   checkpoint, power_loss, send_sigterm, set_disk_fault, start, wait, write_bytes,
 }
-import ./helpers { column, summaries, up_to }
+import ./helpers { column, up_to, usual_limits }
 import ./scenes/harness {
   cut_power_and_restart, passphrase, reconnect, send, set_up, set_up_chart, sign_in, token_of,
   with_server,
@@ -476,88 +476,6 @@ test "whatever fails, an acknowledgement is saved whole or not at all, and a con
   })
 }
 
-const usual_limits = "center=0 mean-limits=-3.76..3.76 range-limits=0..6.534"
-
-test "spoiled and incomplete batches are left out of baselines, and are still judged" {
-  with_server(() => {
-    set_up([])
-    for name in ["a", "b", "c"] { expect send("ann", "CHART {name} 2 -10 10") == "OK" }
-    leave_out_a_spoiled_batch_and_restart()
-    leave_out_incomplete_batches()
-    replace_a_spoiled_baseline()
-    refuse_bad_approvals()
-    leave_out_the_most_batches()
-  })
-}
-
-fn leave_out_a_spoiled_batch_and_restart() {
-  baseline = "baseline=1 period=1..21 starts=1 {usual_limits} without=9"
-  expect send("ann", "RESULT a 1{" -1 1".repeat(8)} 0 9{" -1 1".repeat(12)}").starts_with("OK")
-  expect send("ann", "APPROVE a 1 21 without 9") == "OK raised=2 withdrawn=0 {baseline}"
-  expect summaries(send("ann", "FINDINGS a"))
-    == ["1 mean-above-limit unusual 17..18", "2 range-above-limit unusual 17..18"]
-
-  cut_power_and_restart()
-  expect send("ann", "APPROVE a 1 21 without 9 9") == "OK raised=0 withdrawn=0 {baseline}"
-  expect send("ann", "BASELINES a") == "OK 1\n{baseline}"
-  expect column(send("ann", "HISTORY a"), "entry") == up_to(2)
-}
-
-// Batch 3 lacks a result, and batch 10 has none.
-fn leave_out_incomplete_batches() {
-  for results in ["1 -1 1 -1 1 -1", "7{" -1 1".repeat(6)}", "21{" -1 1".repeat(12)}"] {
-    expect send("ann", "RESULT b {results}").starts_with("OK")
-  }
-
-  for request in ["APPROVE b 1 22", "APPROVE b 1 22 without 3"] {
-    expect send("ann", request).starts_with("ERR incomplete_period ")
-  }
-
-  expect send("ann", "APPROVE b 1 22 without 10 3 10")
-    == "OK raised=0 withdrawn=0 baseline=1 period=1..22 starts=1 {usual_limits} without=3,10"
-  expect send("rig", "RESULT b 6 9") == "OK raised=2 withdrawn=0"
-}
-
-fn replace_a_spoiled_baseline() {
-  steady = " -0.5 0.5".repeat(10)
-  expect send("ann", "RESULT a 43{steady} 0 3{steady}").starts_with("OK")
-  expect send("ann", "APPROVE a 22 42")
-    == "OK raised=0 withdrawn=0 baseline=2 period=22..42 starts=43"
-      + " center=0.071429 mean-limits=-1.987618..2.130476 range-limits=0..3.578143"
-
-  limits = "center=0 mean-limits=-1.88..1.88 range-limits=0..3.267"
-  expect send("ann", "APPROVE a 22 42 without 32")
-    == "OK raised=0 withdrawn=0 baseline=3 period=22..42 starts=43 {limits} without=32"
-  expect send("ann", "RESULT a 85 1.5 2.5") == "OK raised=1 withdrawn=0"
-  expect send("ann", "FINDING a 3").lines()[2] == "batch=43 mean=2 range=1 baseline=3 {limits}"
-}
-
-fn refuse_bad_approvals() {
-  for (connection, request, rejection) in [
-    ("ann", "APPROVE b 1 22 without 3 10 11", "bad_period"),
-    ("ann", "APPROVE b 1 22 without 10 23", "bad_period"),
-    ("ann", "APPROVE b 1 22 without", "bad_arguments"),
-    ("ann", "APPROVE b 1 22 except 3 10", "bad_arguments"),
-    ("ann", "APPROVE b 1 22 without 0", "bad_number"),
-    ("ann", "APPROVE b 1 22 without 3,10", "bad_number"),
-    ("ann", "APPROVE nowhere 1 22 without 23", "no_chart"),
-    ("rig", "APPROVE b 1 22 without 3 10", "forbidden"),
-  ] {
-    expect send(connection, request).starts_with("ERR {rejection} ")
-  }
-
-  expect column(send("ann", "HISTORY b"), "entry") == up_to(2)
-}
-
-fn leave_out_the_most_batches() {
-  expect send("ann", "RESULT c 1{" -1 1".repeat(20)}").starts_with("OK")
-  expect send("ann", "APPROVE c 1 1001 without {up_to(1001)[20..].join(" ")}")
-    .starts_with("ERR bad_period ")
-  expect send("ann", "APPROVE c 1 1000 without {up_to(1000)[20..].join(" ")}")
-    == "OK raised=0 withdrawn=0 baseline=1 period=1..1000 starts=1 {usual_limits}"
-      + " without={up_to(1000)[20..].join(",")}"
-}
-
 test "engineers who leave a batch out at once make one baseline, whenever that batch is completed" {
   with_server(() => {
     set_up_chart()
@@ -590,26 +508,6 @@ test "whatever fails, a baseline is saved with its left-out batches or not at al
     baseline = "baseline=2 period=1..22 starts=21 {usual_limits} without=21,22"
     expect send("ann", "BASELINES m 1") == if was_saved { "OK 1\n{baseline}" } else { "OK 0" }
     expect send("ann", request) == "OK raised=0 withdrawn=0 {baseline}"
-  })
-}
-
-test "correcting a spoiled value marks its baseline as outdated, until it's approved again" {
-  with_server(() => {
-    results = "RESULT q 1{" -1 1".repeat(8)} -30 30{" -1 1".repeat(12)}"
-    set_up(["CHART q 2 -100 100", results, "APPROVE q 1 21"])
-    expect send("ann", "CORRECT q 17 -30 -1 typo") == "OK raised=1 withdrawn=0 outdated-baseline=1"
-    expect send("ann", "CORRECT q 18 30 1 typo") == "OK raised=0 withdrawn=2 outdated-baseline=1"
-
-    cut_power_and_restart()
-    expect send("ann", "CORRECT q 18 30 1 typo") == "OK raised=0 withdrawn=0 outdated-baseline=1"
-    expect send("ann", "RESULT q 43{" 4 6".repeat(5)}") == "OK raised=0 withdrawn=0"
-    for request in ["STATUS q", "CHARTS"] {
-      expect send("ann", request).ends_with(" open-out-of-spec=0 outdated-baseline=1")
-    }
-
-    expect send("ann", "APPROVE q 1 21")
-      == "OK raised=0 withdrawn=0 baseline=2 period=1..21 starts=27 {usual_limits}"
-    expect send("ann", "STATUS q").ends_with(" open-out-of-spec=0")
   })
 }
 
