@@ -17,6 +17,8 @@ const everyone: List<Text> = ["ann", "bo", "rig"]
 
 pub const passphrase = "four words  make this"
 
+pub const too_far_ahead = "ERR too_far_ahead a rig may begin at most 1000 above last-result, but an engineer can send this result"
+
 pub fn token_of(name: Str) -> Text { "the-secret-token-of-{name}" }
 
 // Sends a request on the named connection, which stays open. Returns the reply, which is empty if
