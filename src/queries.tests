@@ -1,4 +1,4 @@
-import ./helpers { batches_with_means, send, steady_chart }
+import ./helpers { batches_with_means, column, send, steady_chart }
 
 test "a finding is read with its points, its limits and the results that are out of spec" {
   var state = steady_chart()
@@ -49,4 +49,12 @@ test "batches are only missing between the lowest and the highest that have a re
     expect send(edit state, "STATUS u")
       .contains(" incomplete-batches={incomplete} missing-batches={missing} ")
   }
+}
+
+test "charts come in pages, in the order of their names as text" {
+  var state = State {}
+  for number in 1..=101 { expect send(edit state, "CHART z{number} 2 0 1") == "OK" }
+  names = column(send(edit state, "CHARTS z"), "chart")
+  expect names.size == 100 and names[..4] == ["z1", "z10", "z100", "z101"] and names[99] == "z98"
+  expect column(send(edit state, "CHARTS z98"), "chart") == ["z99"]
 }

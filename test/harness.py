@@ -12,12 +12,17 @@ LISTINGS = (
 )
 
 
-def start_server(data="data"):
-    server = subprocess.Popen(
-        [PROGRAM, "--listen", f"127.0.0.1:{PORT}", "--data", data, "--engineer", "ann"],
+def spawn_server(data, port=PORT, engineer="ann"):
+    return subprocess.Popen(
+        [PROGRAM, "--listen", f"127.0.0.1:{port}", "--data", data, "--engineer", engineer],
         env={**os.environ, "TOKENS": f"ann:{ENGINEER},rig:{RIG}"},
         stdout=subprocess.PIPE,
     )
+
+
+# Returns once the server listens.
+def start_server(data="data"):
+    server = spawn_server(data)
     assert server.stdout.readline().startswith(b"listening"), "the server didn't start"
     return server
 

@@ -1,8 +1,17 @@
-// Lines of results that are refused, skip ahead or get lost, through the whole server.
+// Lines of results that are odd, are refused, skip ahead or get lost, through the whole server.
 import server/scenarios
 import ./harness { cut_power_and_restart, send, set_up, set_up_chart, too_far_ahead, with_server }
 
 with scenarios
+
+test "a value may be written in several ways, with any spacing and CRLF" {
+  with_server(() => {
+    set_up(["CHART v 6 -10 10"])
+    expect send("ann", "RESULT\tv  1 +1.5 .5 5. 1e-3 0.1000000 -0\r") == "OK raised=0 withdrawn=0"
+    expect send("ann", "BATCHES v")
+      == "OK 1\nbatch=1 results=1..6 values=1.5,0.5,5,0.001,0.1,0 mean=1.1835 range=5"
+  })
+}
 
 test "a line of results that's rejected partway saves none of them" {
   with_server(() => {
