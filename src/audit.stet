@@ -1,10 +1,11 @@
 // The checks in `State.rules` that compare one table with another. Each reads only the rows near
-// those that changed. None calls the code in commands.stet, review.stet or marks.stet, whose work
-// it checks.
+// those that changed. None calls the code in commands.stet or review.stet, whose work it checks, or
+// anything in marks.stet but its lookups.
 import ./batches { Batch }
 import ./charts { Chart }
 import ./findings { Signal }
 import ./history { Event }
+import ./marks { mark_of, marked_among, named_by }
 import ./patterns { Measurements, Pattern, Point, longest_pattern }
 import ./spans
 import ./state { State }
@@ -100,21 +101,21 @@ pub fn withdrawn_patterns_are_gone(before: State, after: State) -> Bool {
 pub fn marks_fit(before: State, after: State) -> Bool {
   after.marks.all_changes(before.marks, ((name, last), _, row) => {
     mark = row else return true
-    numbers = mark.spans()
+    numbers = mark.members()
     is_counted_right = not before.history.has((name, mark.entry))
       or (after.count_findings_in(name, :standing, numbers) == spans.count(numbers)
         and after.count_findings_in(name, :out_of_spec, numbers) == mark.out_of_spec)
     is_counted_right
       and last == mark.findings.last
       and spans.cover(numbers) == mark.findings
-      and after.marked_among(name, numbers) == numbers
+      and marked_among(after, name, numbers) == numbers
   })
 }
 
 // A finding that's withdrawn, or given other values, is no longer acknowledged.
 pub fn changed_findings_are_unmarked(before: State, after: State) -> Bool {
   after.findings.all_changes(before.findings, (key, old_finding, _) => {
-    old_finding is none or after.mark_of(key) is none
+    old_finding is none or mark_of(after, key) is none
   })
 }
 
@@ -123,13 +124,13 @@ pub fn changed_findings_are_unmarked(before: State, after: State) -> Bool {
 pub fn marks_are_recorded(before: State, after: State) -> Bool {
   after.marks.all_changes(before.marks, ((name, _), _, row) => {
     mark = row else return true
-    numbers = mark.spans()
-    match before.mark_of((name, mark.findings.first)) {
-      none => before.marked_among(name, numbers).is_empty()
+    numbers = mark.members()
+    match mark_of(before, (name, mark.findings.first)) {
+      none => marked_among(before, name, numbers).is_empty()
         and not before.history.has((name, mark.entry))
         and after.history.get((name, mark.entry))?.event is some(:acknowledged(_, _))
       some(earlier) =>
-        earlier.entry == mark.entry and spans.intersect(numbers, earlier.spans()) == numbers
+        earlier.entry == mark.entry and spans.intersect(numbers, earlier.members()) == numbers
     }
   })
 }
@@ -141,12 +142,12 @@ pub fn acknowledgements_are_true(before: State, after: State) -> Bool {
     entry = row else return true
     :acknowledged(request, count) = entry.event else return true
     chart = before.charts.get(name) else return false
-    (named, out_of_spec) = before.named_by(name, chart, request)
+    (named, out_of_spec) = named_by(before, name, chart, request)
     var marked = 0
     marks_are_named = after.marks.all_changes(before.marks, (key, _, new_mark) => {
       mark = new_mark else return true
       if key.0 != name or mark.entry != number { return true }
-      numbers = mark.spans()
+      numbers = mark.members()
       marked += spans.count(numbers)
       spans.intersect(numbers, named) == numbers
         and spans.count(spans.intersect(numbers, out_of_spec)) == mark.out_of_spec
@@ -156,7 +157,7 @@ pub fn acknowledgements_are_true(before: State, after: State) -> Bool {
       and not before.has_acknowledgement(name, entry.stamp.by, request)
       and count > 0
       and count == marked
-      and spans.count(after.marked_among(name, named)) == spans.count(named)
+      and spans.count(marked_among(after, name, named)) == spans.count(named)
   })
 }
 

@@ -220,7 +220,7 @@ fn acknowledge(edit state: State, name: Name, request: Acknowledgement, stamp: S
   // A resend mustn't close a finding that a correction has opened again.
   if state.has_acknowledgement(name, stamp.by, request) { return 0 }
 
-  (named, out_of_spec) = state.named_by(name, chart, request)
+  (named, out_of_spec) = marks.named_by(state, name, chart, request)
   open = marks.unmarked(state, name, named)
   count = spans.count(open)
   if count == 0 { return 0 }

@@ -505,7 +505,7 @@ fn pack_new_marks(before: State, edit state: State, name: Name, max_marks: Int) 
   added = state.marks.all().under(name).to_list().filter(((_, mark)) => mark.entry == entry)
   if added.is_empty() { return }
   for (key, _) in added { state.marks.remove(key) }
-  closed = added.flat_map(((_, mark)) => mark.spans())
+  closed = added.flat_map(((_, mark)) => mark.members())
   out_of_spec = state.findings.all_with_key(it => it.listed_in, (name, "out_of_spec")).keys()
   marks.add(edit state, name, closed, spans.group(out_of_spec.map(key => key.1)), entry, max_marks)
   expect broken_rule(before, state) == ""

@@ -143,7 +143,7 @@ fn finding_line(state: State, key: FindingKey, finding: Finding) -> Text {
     "raised={finding.raised}",
     "status={if finding.matches(:standing) { "standing" } else { "withdrawn" }}",
   ].join(" ")
-  mark = state.mark_of(key) else return line
+  mark = marks.mark_of(state, key) else return line
   "{line} acknowledged={mark.entry}"
 }
 
@@ -167,7 +167,7 @@ fn finding_in_full(state: State, name: Name, number: Int) -> List<Text> {
     lines.push("result={result_number} value={show(value)} spec={side}")
   }
 
-  if (finding.withdrawn_by else state.mark_of(key)?.entry) is some(cause) {
+  if (finding.withdrawn_by else marks.mark_of(state, key)?.entry) is some(cause) {
     entry = state.history.get((name, cause)) else panic("entries are never removed")
     lines.push(entry_line(cause, entry))
   }

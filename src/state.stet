@@ -7,6 +7,7 @@ import ./charts { Chart, Period }
 import ./findings { Filter, Finding }
 import ./history { Acknowledgement, Correction, Entry }
 import ./limits { Limits }
+import ./marks { Mark, MarkIndexes }
 import ./patterns { longest_pattern }
 import ./rejection { Rejection }
 import ./spans { Span }
@@ -55,7 +56,7 @@ pub FindingIndexes is store.Indexes<FindingKey, Finding> {
   }
 }
 
-// So do its entries in the history.
+// Each chart's entries in the history count from 1.
 pub type EntryKey = (Name, Int)
 
 pub data EntryIndexes {
@@ -80,36 +81,6 @@ pub fn correction_key(name: Name, by: Name, correction: Correction) -> Correctio
   (name, by, result_number, from.units, to.units, reason)
 }
 
-// Standing findings that one entry in the history acknowledged, and how many are out of spec. The
-// numbers in `gaps` aren't among them, and may have other marks.
-pub data Mark { findings: Span, entry: Int, out_of_spec: Size, gaps: List<Span> = [] }
-
-pub fn Mark.spans(self) -> List<Span> { @findings.without(@gaps) }
-
-// A mark's reach is its width, rounded up to a power of this.
-const reach_step = 4
-
-fn Mark.reach(self) -> Int {
-  var reach = 1
-  while reach < @findings.size() { reach *= reach_step }
-  reach
-}
-
-// The first two keep each chart's totals, so that STATUS reads no marks.
-pub data MarkIndexes {
-  findings: store.Index<Name>,
-  out_of_spec: store.Index<Name>,
-  gapped_by_reach: store.Index<(Name, Int)>,
-}
-
-pub MarkIndexes is store.Indexes<FindingKey, Mark> {
-  fn add_keys(edit self, key: FindingKey, mark: Mark) {
-    @findings.add_amount(key.0, spans.count(mark.spans()))
-    @out_of_spec.add_amount(key.0, mark.out_of_spec)
-    if not mark.gaps.is_empty() { @gapped_by_reach.add((key.0, mark.reach())) }
-  }
-}
-
 // The tables that grow with each result are on disk.
 pub type State {
   pub charts: store.Table<Name, Chart> = store.Table(),
@@ -121,7 +92,6 @@ pub type State {
   pub history: store.Table<EntryKey, Entry, store.OnDisk, EntryIndexes> = store.Table(),
   // When each CORRECT first got OK, even if it found its work done and so isn't in the history.
   pub confirmed_corrections: store.Table<CorrectionKey, Moment, store.OnDisk> = store.Table(),
-  // A mark has the key of its last finding, and no finding has two.
   pub marks: store.Table<FindingKey, Mark, store.OnDisk, MarkIndexes> = store.Table(),
 }
 
@@ -313,96 +283,6 @@ pub fn State.standing_findings(
   @findings.all_with_key(it => it.standing_at, (name, batch)).to_list()
 }
 
-// Returns the numbers of the standing findings that the request names, and of those among them that
-// are out of spec. Both are found by their batches, so how they're numbered doesn't affect the
-// time.
-pub fn State.named_by(
-  self,
-  name: Name,
-  chart: Chart,
-  request: Acknowledgement,
-) -> (List<Span>, List<Span>) {
-  standing = @named_in(name, chart, request, it => it.standing_at)
-
-  // Counting is far quicker than reading, so don't read the same findings twice.
-  first = (name, request.batches.first)
-  last = (name, request.batches.last)
-  are_all_out_of_spec = @findings.all_by(it => it.out_of_spec_at).from(first).through(last).count()
-    == @findings.all_by(it => it.standing_at).from(first).through(last).count()
-  if are_all_out_of_spec { return (standing, standing) }
-
-  (standing, @named_in(name, chart, request, it => it.out_of_spec_at))
-}
-
-// Returns the numbers of the findings in that index which the request names, in order. Only those
-// that end near the start could begin too early, so the other rows aren't read.
-fn State.named_in(
-  self,
-  name: Name,
-  chart: Chart,
-  request: Acknowledgement,
-  index: pure fn(FindingIndexes) -> store.Index<BatchKey>,
-) -> List<Span> {
-  Period { first, last } = request.batches
-  edge = min(first + longest_pattern - 1, last)
-  near = @findings.all_by(index).from((name, first)).through((name, edge))
-  rest = @findings.all_by(index).after((name, edge)).through((name, last))
-  inside = near.to_list().filter(((_, finding)) => finding.first_batch(chart) >= first)
-  within = inside.map(((key, _)) => key.1) + rest.keys().map(key => key.1)
-  spans.group(within.filter(number => number <= request.latest).sorted())
-}
-
-// Returns the marks that overlap the span, even if only with a gap.
-fn State.marks_on(self, name: Name, span: Span) -> List<Mark> {
-  // Of the marks that end past the span, one without gaps can only overlap it if it's the first.
-  var found = List<Mark>()
-  for row in @marks.all().under(name).from((name, span.first)) {
-    (last, mark) = (row.key().1, row.value())
-    if mark.findings.first <= span.last { found.push(mark) }
-    if last > span.last { return found + @gapped_marks_across(name, span.last, last) }
-  }
-
-  found
-}
-
-// Returns the marks with gaps that begin by `start` and end after `end`. Each ends within its reach
-// of `start`, so few others are read, however wide some are.
-fn State.gapped_marks_across(self, name: Name, start: Int, end: Int) -> List<Mark> {
-  var found = List<Mark>(), reach = 1
-  loop {
-    wider = @marks.all_by(it => it.gapped_by_reach).under(name).after((name, reach))
-    if wider.limit(1).keys().is_empty() { return found }
-
-    reach *= reach_step
-    gapped = @marks.all_with_key(it => it.gapped_by_reach, (name, reach))
-    nearby = gapped.after((name, end)).before((name, start + reach)).values()
-    found += nearby.filter(mark => mark.findings.first <= start)
-  }
-}
-
-// Returns none unless the finding is acknowledged.
-pub fn State.mark_of(self, key: FindingKey) -> Mark? {
-  (name, number) = key
-  @marks_on(name, Span { first: number, last: number })
-    .first_where(mark => not mark.gaps.any(gap => gap.first <= number <= gap.last))
-}
-
-// Spans that begin in the same block of this many numbers share one lookup.
-const lookup_block = 4_096
-
-// Returns those of these findings that are acknowledged, in order.
-pub fn State.marked_among(self, name: Name, numbers: [Span]) -> List<Span> {
-  var marked = List<Span>()
-  for block in numbers.chunks_by(span => span.first / lookup_block) {
-    for mark in @marks_on(name, spans.cover(block)) {
-      marked += spans.intersect(mark.spans(), block)
-    }
-  }
-
-  marked.sort_by_int(span => span.first)
-  marked
-}
-
 // Returns whether the history has this very request from this engineer.
 pub fn State.has_acknowledgement(self, name: Name, by: Name, request: Acknowledgement) -> Bool {
   key = (name, request.batches.first, request.batches.last, request.latest)
@@ -439,7 +319,7 @@ pub fn State.add_finding(edit self, name: Name, take finding: Finding) {
   @findings.insert((name, @findings.count_under(name) + 1), finding)
 }
 
-// Returns the entry's number. Each chart's entries count from 1.
+// Returns the entry's number.
 pub fn State.add_entry(edit self, name: Name, take entry: Entry) -> Int {
   number = @history.count_under(name) + 1
   @history.insert((name, number), entry)
