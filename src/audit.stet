@@ -3,7 +3,7 @@
 // anything in marks.stet but its lookups.
 import ./batches { Batch }
 import ./charts { Chart }
-import ./findings { Signal }
+import ./findings { Finding, Signal }
 import ./history { Event }
 import ./marks { mark_of, marked_among, named_by }
 import ./patterns { Measurements, Pattern, Point, longest_pattern }
@@ -50,6 +50,13 @@ pub fn entries_are_true(before: State, after: State) -> Bool {
   })
 }
 
+// Every baseline but a chart's first starts after the last complete batch.
+pub fn baselines_look_ahead(before: State, after: State) -> Bool {
+  after.baselines.all_changes(before.baselines, ((name, starts, _), _, _) => {
+    before.baselines.count_under(name) == 0 or starts > before.last_complete_batch(name)
+  })
+}
+
 // A verdict is worked out from the finding's own copy of the specification, so that has to be the
 // chart's. Its batch has to be the stored one that it ends in, since that's how it's found again.
 pub fn new_findings_fit(before: State, after: State) -> Bool {
@@ -78,6 +85,27 @@ pub fn withdrawals_have_causes(before: State, after: State) -> Bool {
       some(:created) | some(:approved(_)) | some(:acknowledged(_, _)) | none => false
     }
   })
+}
+
+// No standing run or trend spans a recalibration, whichever of the two is saved second.
+pub fn recalibrations_are_respected(before: State, after: State) -> Bool {
+  findings_are_clear = after.findings.all_changes(before.findings, ((name, _), _, row) => {
+    row is some(finding) and not spans_recalibration(after, name, finding)
+  })
+
+  recalibrations_are_clear = after.recalibrations.all_changes(
+    before.recalibrations,
+    ((name, number), _, _) => {
+      batch = (after.charts.get(name) else return false).batch_of(number)
+      nearby = after.findings
+        .all_by(it => it.standing_at)
+        .from((name, batch))
+        .before((name, batch + longest_pattern))
+      not nearby.values().any(finding => spans_recalibration(after, name, finding))
+    },
+  )
+
+  findings_are_clear and recalibrations_are_clear
 }
 
 // Wherever the change could have had an effect, the standing findings are just those that the data
@@ -259,6 +287,12 @@ fn patterns_in(state: State, name: Name, points: [Point]) -> List<Signal> {
     trigger: :pattern(pattern),
     measurements: try patterns.find(pattern, points, recalibrations),
   })
+}
+
+fn spans_recalibration(state: State, name: Name, finding: Finding) -> Bool {
+  if not finding.matches(:standing) or not finding.signal.is_run_or_trend() { return false }
+  measurements = finding.signal.measurements
+  not state.recalibrations_between(name, measurements.first + 1, measurements.last()).is_empty()
 }
 
 // No command adds more than one entry.

@@ -1,4 +1,6 @@
-// The stored data, and the rules that every change to it has to follow.
+// The stored data.
+part state/rules
+
 import server/saved_state
 import server/store
 import ./audit
@@ -8,7 +10,6 @@ import ./findings { Filter, Finding }
 import ./history { Acknowledgement, Correction, Entry }
 import ./limits { Limits }
 import ./marks { Mark, MarkIndexes }
-import ./patterns { longest_pattern }
 import ./rejection { Rejection }
 import ./spans { Span }
 import ./units { BatchNumber, Name, Note, ResultNumber }
@@ -99,118 +100,6 @@ pub State is store.Tables
 
 pub const database = saved_state.Database<State>.new()
 
-pub State is saved_state.Stored {
-  // This runs after every change, and nothing is saved if a rule is broken.
-  fn rules(before: State, after: State, edit tx: saved_state.Tx) {
-    charts_are_fixed = after.charts.all_old_rows(before.charts, _ => false)
-    kept_charts =
-      tx.keeps_rule("a chart's batch size and specification never change", charts_are_fixed)
-    proved require kept_charts
-
-    results_are_kept = after.batches.all_changes(before.batches, (_, old_batch, new_batch) => {
-      earlier = old_batch else return true
-      new_batch is some(later) and later.keeps_what_was_sent(earlier)
-    })
-
-    kept_results = tx.keeps_rule("what a rig sent is never changed or removed", results_are_kept)
-    proved require kept_results
-
-    tx.guard_rule("a batch has its chart's size", audit.batches_fit(before, after))
-
-    corrections_are_recorded = audit.corrections_are_recorded(before, after)
-    kept_corrections =
-      tx.keeps_rule("a value only changes with a recorded correction", corrections_are_recorded)
-    proved require kept_corrections
-
-    entries_are_true = audit.entries_are_true(before, after)
-    kept_entries = tx.keeps_rule("what the history records has happened", entries_are_true)
-    proved require kept_entries
-
-    history_is_fixed = after.history.all_old_rows(before.history, _ => false)
-    kept_history = tx.keeps_rule("the history is never rewritten", history_is_fixed)
-    proved require kept_history
-
-    confirmations_are_fixed =
-      after.confirmed_corrections.all_old_rows(before.confirmed_corrections, _ => false)
-    kept_confirmations =
-      tx.keeps_rule("a confirmed correction is never forgotten", confirmations_are_fixed)
-    proved require kept_confirmations
-
-    baselines_are_fixed = after.baselines.all_old_rows(before.baselines, _ => false)
-    kept_baselines =
-      tx.keeps_rule("approved limits are never changed or removed", baselines_are_fixed)
-    proved require kept_baselines
-
-    baselines_look_ahead = after.baselines.all_changes(
-      before.baselines,
-      ((name, starts, _), _, _) => {
-        before.baselines.count_under(name) == 0 or starts > before.last_complete_batch(name)
-      },
-    )
-    tx.guard_rule("a batch that was judged never gets other limits", baselines_look_ahead)
-
-    findings_are_kept = after.findings.all_changes(
-      before.findings,
-      (_, old_finding, new_finding) => {
-        earlier = old_finding else return true
-        new_finding is some(later) and earlier.may_become(later)
-      },
-    )
-    tx.guard_rule("a finding keeps its results, and a withdrawal is final", findings_are_kept)
-    tx.guard_rule("a new finding stands, and fits its chart", audit.new_findings_fit(before, after))
-    tx.guard_rule("a withdrawal names what caused it", audit.withdrawals_have_causes(before, after))
-
-    recalibrations_are_fixed = after.recalibrations.all_old_rows(before.recalibrations, _ => false)
-    kept_recalibrations =
-      tx.keeps_rule("a recalibration is never changed or removed", recalibrations_are_fixed)
-    proved require kept_recalibrations
-
-    // Either a finding or a recalibration may be the one that comes second.
-    findings_are_clear = after.findings.all_changes(before.findings, ((name, _), _, row) => {
-      row is some(finding) and not after.spans_recalibration(name, finding)
-    })
-
-    recalibrations_are_clear = after.recalibrations.all_changes(
-      before.recalibrations,
-      ((name, number), _, _) => {
-        batch = (after.charts.get(name) else return false).batch_of(number)
-        nearby = after.findings
-          .all_by(it => it.standing_at)
-          .from((name, batch))
-          .before((name, batch + longest_pattern))
-        not nearby.values().any(finding => after.spans_recalibration(name, finding))
-      },
-    )
-    tx.guard_rule(
-      "no run or trend spans a recalibration",
-      findings_are_clear and recalibrations_are_clear,
-    )
-
-    tx.guard_rule(
-      "the standing findings are just those in the data",
-      audit.findings_match_data(before, after),
-    )
-    tx.guard_rule(
-      "a finding is only withdrawn once its pattern is gone",
-      audit.withdrawn_patterns_are_gone(before, after),
-    )
-
-    tx.guard_rule("a mark fits its findings", audit.marks_fit(before, after))
-    tx.guard_rule(
-      "a finding that changes loses its mark",
-      audit.changed_findings_are_unmarked(before, after),
-    )
-    tx.guard_rule(
-      "only a recorded acknowledgement closes a finding",
-      audit.marks_are_recorded(before, after),
-    )
-    tx.guard_rule(
-      "an acknowledgement closes all and only what it names, once",
-      audit.acknowledgements_are_true(before, after),
-    )
-  }
-}
-
 pub fn State.chart(self, name: Name) -> Chart { @charts.get(name) else fail Rejection.no_chart }
 
 // Returns the numbers of the batches in that range which have any result.
@@ -266,12 +155,6 @@ pub fn State.recalibrations_between(self, name: Name, first: Int, last: Int) -> 
   }
 
   @recalibrations.all().from((name, first)).through((name, last)).keys().map(key => key.1)
-}
-
-fn State.spans_recalibration(self, name: Name, finding: Finding) -> Bool {
-  if not finding.matches(:standing) or not finding.signal.is_run_or_trend() { return false }
-  measurements = finding.signal.measurements
-  not @recalibrations_between(name, measurements.first + 1, measurements.last()).is_empty()
 }
 
 // Returns those that end at this batch.
