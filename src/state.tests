@@ -3,7 +3,6 @@ import ./charts { Specification }
 import ./findings { Trigger }
 import ./helpers { batches_with_means, broken_rule, send, state_after, steady_chart, steady_start }
 import ./history { Event, Recalibration, Stamp }
-import ./spans { Span }
 import ./units { BatchSize, Value }
 
 // Returns the rule that's broken by making the edit in that state, or "" if there's none.
