@@ -1,6 +1,6 @@
 // The checks in `State.rules` that compare one table with another. Each reads only the rows near
-// those that changed. None calls the code in commands.stet or review.stet, whose work it checks, or
-// anything in marks.stet but its lookups.
+// those that changed. None calls the code in commands.stet, baselines.stet or review.stet, whose
+// work it checks, or anything in marks.stet but its lookups.
 import ./batches { Batch }
 import ./charts { Chart }
 import ./findings { Finding, Signal }

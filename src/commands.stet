@@ -3,23 +3,18 @@
 // an approval and the chart's latest baseline or the period's values have changed in between, or an
 // acknowledgement that closed nothing the first time.
 import ./access { Role }
-import ./baselines { kept_batches, kept_samples, samples_of }
+import ./baselines
 import ./batches { Batch, Reading }
-import ./charts { Chart, Period }
+import ./charts { Chart }
 import ./history { Acknowledgement, Correction, Entry, Recalibration, Stamp }
-import ./limits { Limits }
 import ./marks
 import ./protocol { Command }
 import ./queries
 import ./rejection { Rejection }
 import ./review { Tally, update_findings }
 import ./spans
-import ./state { Baseline, BatchKey, State, correction_key }
+import ./state { BatchKey, State, correction_key }
 import ./units { BatchNumber, Name, ResultNumber, Value, max_number }
-
-// A first baseline reviews all the batches since its start in one change, which other writers wait
-// for. A batch can end four patterns, so this keeps the change to 10,000 rows.
-const max_batches_to_review = 2_500
 
 // How far above its chart's highest result a rig's line may begin. A later baseline starts after
 // the last complete batch, so a wild number would keep it from judging the real results.
@@ -63,7 +58,7 @@ pub fn run(edit state: State, command: Command, role: Role, stamp: Stamp) -> Tex
     }
     :record(name, first, values) => reply(record(edit state, name, first, values, role, stamp.at))
     :approve(name, period, left_out) => {
-      (baseline, tally) = approve(edit state, name, period, left_out, stamp)
+      (baseline, tally) = baselines.approve(edit state, name, period, left_out, stamp)
       "{reply(tally)} {queries.baseline_line(baseline)}"
     }
     :correct(name, correction) => {
@@ -228,74 +223,6 @@ fn acknowledge(edit state: State, name: Name, request: Acknowledgement, stamp: S
   entry = state.add_entry(name, Entry { stamp, event: :acknowledged(request, count) })
   marks.add(edit state, name, open, out_of_spec, entry)
   count
-}
-
-// A chart's first baseline judges its own period too, which shows whether that was stable. A later
-// one leaves every judged batch with the limits that it has.
-fn approve(
-  edit state: State,
-  name: Name,
-  period: Period,
-  left_out: List<BatchNumber>,
-  stamp: Stamp,
-) -> (Baseline, Tally) {
-  // **The limits come from exactly the batches that weren't left out,** and are saved with the
-  // list.
-  claim if succeeds {
-    baseline = result.0
-    baseline.period == period
-      and baseline.left_out == left_out
-      and (old state).charts.row(name) is some(chart)
-      and baseline.limits.are_from(
-        chart.batch_size,
-        samples_of(old state, name, kept_batches(period, left_out)),
-      )
-  }
-
-  // **It adds that baseline and no other,** unless it's the latest already.
-  claim if succeeds {
-    key = (name, result.0.starts, result.0.number)
-    (identical(state, old state) and (old state).latest_baseline(name) == result.0)
-      or (state.baselines.row(key) == result.0
-        and state.baselines.differs_only_at((old state).baselines, key))
-  }
-
-  limits =
-    Limits.from_baseline(state.chart(name).batch_size, kept_samples(state, name, period, left_out))
-  baseline = match state.latest_baseline(name) {
-    none => Baseline { number: 1, period, starts: period.first, limits, left_out }
-    some(latest)
-      if latest.period == period and latest.left_out == left_out and latest.limits == limits =>
-        return (latest, Tally {})
-    some(latest) => Baseline {
-      number: latest.number + 1,
-      period,
-      starts: state.last_complete_batch(name) + 1,
-      limits,
-      left_out,
-    }
-  }
-
-  state.baselines.insert((name, baseline.starts, baseline.number), baseline)
-  _ = state.add_entry(name, Entry { stamp, event: :approved(baseline.number) })
-  (baseline, review_complete_batches(edit state, name, baseline.starts, stamp.at))
-}
-
-fn review_complete_batches(
-  edit state: State,
-  name: Name,
-  first: BatchNumber,
-  now: Moment,
-) -> Tally {
-  last = state.last_complete_batch(name)
-  if last < first { return Tally {} }
-
-  backlog = state.batches.all().from((name, first)).through((name, last))
-  if backlog.limit(max_batches_to_review + 1).count() > max_batches_to_review {
-    fail Rejection.old_period
-  }
-
-  update_findings(edit state, name, first, last, now)
 }
 
 // ## What's in the stored batches, which only the claims use

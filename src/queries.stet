@@ -98,13 +98,8 @@ fn status_line(state: State, name: Name) -> Text {
 
 // Returns the field that ends a line while the chart's latest baseline is outdated, or else "".
 pub fn outdated_suffix(state: State, name: Name) -> Text {
-  latest = state.latest_baseline(name) else return ""
-  chart = state.chart(name)
-
-  // Only a correction changes a value, so most periods needn't be read.
-  is_outdated = state.has_corrections_in(name, chart, latest.period)
-    and baselines.is_outdated(state, name, chart, latest)
-  if is_outdated { " outdated-baseline={latest.number}" } else { "" }
+  outdated = baselines.latest_if_outdated(state, name) else return ""
+  " outdated-baseline={outdated.number}"
 }
 
 fn batch_line(chart: Chart, number: BatchNumber, batch: Batch) -> Text {
