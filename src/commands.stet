@@ -9,8 +9,8 @@ import ./charts { Chart }
 import ./history { Acknowledgement, Correction, Entry, Recalibration, Stamp }
 import ./marks
 import ./protocol { Command }
-import ./queries
 import ./rejection { Rejection }
+import ./replies
 import ./review { Tally, update_findings }
 import ./spans
 import ./state { BatchKey, State, correction_key }
@@ -54,23 +54,24 @@ pub fn run(edit state: State, command: Command, role: Role, stamp: Stamp) -> Tex
   match command {
     :create(name, chart) => {
       create(edit state, name, chart, stamp)
-      "OK"
+      replies.created
     }
-    :record(name, first, values) => reply(record(edit state, name, first, values, role, stamp.at))
+    :record(name, first, values) =>
+      replies.reviewed(record(edit state, name, first, values, role, stamp.at))
     :approve(name, period, left_out) => {
       (baseline, tally) = baselines.approve(edit state, name, period, left_out, stamp)
-      "{reply(tally)} {queries.baseline_line(baseline)}"
+      replies.approved(tally, baseline)
     }
     :correct(name, correction) => {
       tally = correct(edit state, name, correction, stamp)
-      reply(tally) + queries.outdated_suffix(state, name)
+      replies.corrected(state, name, tally)
     }
-    :recalibrate(name, recalibration) => reply(recalibrate(edit state, name, recalibration, stamp))
-    :acknowledge(name, request) => "OK acknowledged={acknowledge(edit state, name, request, stamp)}"
+    :recalibrate(name, recalibration) =>
+      replies.reviewed(recalibrate(edit state, name, recalibration, stamp))
+    :acknowledge(name, request) =>
+      replies.acknowledged(acknowledge(edit state, name, request, stamp))
   }
 }
-
-fn reply(tally: Tally) -> Text { "OK raised={tally.raised} withdrawn={tally.withdrawn}" }
 
 fn create(edit state: State, name: Name, chart: Chart, stamp: Stamp) {
   if state.charts.get(name) is some(existing) {
