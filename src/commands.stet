@@ -157,32 +157,47 @@ fn save_results(edit state: State, name: Name, chart: Chart, first: ResultNumber
   }
 }
 
+// A request has had its turn once it gets OK, even if it found its work done. One that's refused
+// hasn't.
 fn correct(edit state: State, name: Name, correction: Correction, stamp: Stamp) -> Tally {
   Correction { result_number, from, to, .. } = correction
   chart = state.chart(name)
   (number, position) = (chart.batch_of(result_number), chart.position_of(result_number))
   var batch = state.batches.get((name, number)) else fail Rejection.no_result
+  if is_done(state, name, correction, batch.value_at(position)) {
+    use_turn(edit state, name, correction, stamp)
+    return Tally {}
+  }
 
-  key = correction_key(name, stamp.by, correction)
-  was_confirmed = state.confirmed_corrections.has(key)
-  if not was_confirmed { state.confirmed_corrections.insert(key, stamp.at) }
-
-  // The new value alone doesn't show that this was done, since another result may have it too.
-  earlier = state.corrections_of(name, result_number)
-  is_done = from == to or earlier.any(entry => entry.changed(from, to))
-  if is_done and batch.value_at(position) == to { return Tally {} }
-
+  // A wrong old value is refused first. If it's right and the request has had its turn, someone has
+  // reversed it since, and a resend mustn't win.
   batch.correct(position, from, to)
+  if has_had_turn(state, name, correction, stamp.by) { fail Rejection.superseded }
 
-  // If the old value is back, someone has reversed this very request, and a resend mustn't win. A
-  // correction that's older than `confirmed_corrections` is only in the history.
-  was_made =
-    earlier.any(entry => entry.stamp.by == stamp.by and entry.event == :corrected(correction))
-  if was_confirmed or was_made { fail Rejection.superseded }
-
+  use_turn(edit state, name, correction, stamp)
   state.batches.put((name, number), batch)
   entry = state.add_entry(name, Entry { stamp, event: :corrected(correction) })
   update_findings(edit state, name, number, number, stamp.at, cause: entry)
+}
+
+// Returns whether there's nothing left to do. The new value alone doesn't show that, since the
+// request may name the wrong result, which happens to have it.
+fn is_done(state: State, name: Name, correction: Correction, present: Value?) -> Bool {
+  Correction { result_number, from, to, .. } = correction
+  if present != to { return false }
+  from == to or state.corrections_of(name, result_number).any(entry => entry.changed(from, to))
+}
+
+// A correction that's older than the table `confirmed_corrections` is only in the history.
+fn has_had_turn(state: State, name: Name, correction: Correction, by: Name) -> Bool {
+  if state.confirmed_corrections.has(correction_key(name, by, correction)) { return true }
+  earlier = state.corrections_of(name, correction.result_number)
+  earlier.any(entry => entry.stamp.by == by and entry.event == :corrected(correction))
+}
+
+fn use_turn(edit state: State, name: Name, correction: Correction, stamp: Stamp) {
+  key = correction_key(name, stamp.by, correction)
+  if not state.confirmed_corrections.has(key) { state.confirmed_corrections.insert(key, stamp.at) }
 }
 
 // A recalibration may be recorded before the results that follow it, or long after.

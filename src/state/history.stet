@@ -18,8 +18,16 @@ pub EntryIndexes is store.Indexes<EntryKey, Entry> {
   }
 }
 
-// A CORRECT is a resend of another if they have the same key.
-pub type CorrectionKey = (Name, Name, ResultNumber, Int, Int, Note)
+// A CORRECT is a resend of another if they have the same key. It stays a tuple, since a record
+// would mean converting the keys that are already saved.
+pub type CorrectionKey = (
+  Name,  // the chart
+  Name,  // the engineer who sent it
+  ResultNumber,
+  Int,  // the old value, in millionths
+  Int,  // the new value, in millionths
+  Note,
+)
 
 pub fn correction_key(name: Name, by: Name, correction: Correction) -> CorrectionKey {
   Correction { result_number, from, to, reason } = correction
