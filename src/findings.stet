@@ -66,10 +66,14 @@ pub fn Finding.may_become(self, later: Finding) -> Bool {
 }
 
 // The lists of findings that an engineer can ask for.
-pub type Filter = standing | out_of_spec | withdrawn
+pub type FindingFilter = standing | out_of_spec | open | withdrawn
 
-pub fn Finding.matches(self, filter: Filter) -> Bool {
-  match filter {
+// The lists that a finding's own row decides, which the store keeps an index of under each case's
+// name. `open` isn't among them, since it depends on the marks.
+pub type Category = standing | out_of_spec | withdrawn
+
+pub fn Finding.matches(self, category: Category) -> Bool {
+  match category {
     :standing => @withdrawn_by is none
     :out_of_spec => @withdrawn_by is none and @verdict() is :out_of_spec
     :withdrawn => @withdrawn_by is not none

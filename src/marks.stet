@@ -176,6 +176,19 @@ pub fn scan_open(state: State, name: Name, after: Int, visit: fn(FindingKey, Fin
   }
 }
 
+// Returns up to `limit` of the open findings that are above the number `after`, in order.
+pub fn list_open(state: State, name: Name, after: Int, limit: Size) -> List<(FindingKey, Finding)> {
+  require limit > 0
+
+  var rows = List<(FindingKey, Finding)>()
+  scan_open(state, name, after, (key, finding) => {
+    rows.push((key, finding))
+    rows.size < limit
+  })
+
+  rows
+}
+
 pub fn count_open(state: State, name: Name) -> Int {
   state.count_findings(name, :standing) - state.marks.sum_by(it => it.findings, name)
 }

@@ -1,7 +1,7 @@
 // Parses a line into a request. README.md lists the commands.
 import ./charts { Chart, Period, Specification }
 import ./episodes { EpisodeFilter }
-import ./findings { Filter }
+import ./findings { FindingFilter }
 import ./history { Acknowledgement, Correction, Recalibration }
 import ./rejection { Rejection }
 import ./units { Amount, BatchNumber, BatchSize, Name, Note, ResultNumber, Value }
@@ -13,8 +13,7 @@ pub type Query =
   | charts(after: Name?)
   | batches(name: Name, after: Int)
   | baselines(name: Name, after: Int)
-  | findings(name: Name, filter: Filter, after: Int)
-  | open_findings(name: Name, after: Int)
+  | findings(name: Name, filter: FindingFilter, after: Int)
   | finding(name: Name, number: Int)
   | episodes(name: Name, filter: EpisodeFilter, after: Int)
   | episode(name: Name, batch: BatchNumber, after: Int)
@@ -67,8 +66,6 @@ pub fn parse(line: [u8]) -> Request {
     ["BATCHES", name, ..] => :query(:batches(parse_name(name), parse_after(words[2..])))
     ["BASELINES", name, ..] => :query(:baselines(parse_name(name), parse_after(words[2..])))
     ["FINDINGS", name] => :query(:findings(parse_name(name), :standing, 0))
-    ["FINDINGS", name, "open", ..] =>
-      :query(:open_findings(parse_name(name), parse_after(words[3..])))
     ["FINDINGS", name, filter, ..] =>
       :query(:findings(parse_name(name), parse_filter(filter), parse_after(words[3..])))
     ["FINDING", name, number] => :query(:finding(parse_name(name), parse_number(number)))
@@ -129,10 +126,11 @@ fn parse_number(word: Str) -> ResultNumber {
 
 fn parse_note(words: [Str]) -> Note { Note.of(words.join(" ")) else fail Rejection.bad_note }
 
-fn parse_filter(word: Str) -> Filter {
+fn parse_filter(word: Str) -> FindingFilter {
   match word {
     "standing" => :standing
     "out-of-spec" => :out_of_spec
+    "open" => :open
     "withdrawn" => :withdrawn
     else => fail Rejection.bad_arguments
   }

@@ -1,5 +1,6 @@
 // The requests that only read. Each finds its rows, and replies.stet turns them into text.
 import ./episodes
+import ./findings { FindingFilter, Finding }
 import ./marks
 import ./protocol { Query }
 import ./rejection { Rejection }
@@ -7,7 +8,8 @@ import ./replies {
   baseline_line, batch_line, entry_line, episode_line, finding_in_full, finding_line, listing,
   status_line,
 }
-import ./state { State }
+import ./state { FindingKey, State }
+import ./units { Name }
 
 const page_size = 100
 
@@ -31,19 +33,8 @@ pub fn run(state: State, query: Query) -> Text {
     }
     :findings(name, filter, after) => {
       _ = state.chart(name)
-      matching = state.findings.all_with_key(it => it.listed_in, (name, filter.name))
-      rows = matching.after((name, after)).limit(page_size).to_list()
+      rows = page_of_findings(state, name, filter, after)
       listing(rows.map(((key, finding)) => finding_line(state, key, finding)))
-    }
-    :open_findings(name, after) => {
-      _ = state.chart(name)
-      var lines = List<Text>()
-      marks.scan_open(state, name, after, (key, finding) => {
-        lines.push(finding_line(state, key, finding))
-        lines.size < page_size
-      })
-
-      listing(lines)
     }
     :finding(name, number) => {
       chart = state.chart(name)
@@ -66,5 +57,19 @@ pub fn run(state: State, query: Query) -> Text {
       rows = state.history.all().under(name).after((name, after)).limit(page_size).to_list()
       listing(rows.map(((key, entry)) => entry_line(key.1, entry)))
     }
+  }
+}
+
+fn page_of_findings(
+  state: State,
+  name: Name,
+  filter: FindingFilter,
+  after: Int,
+) -> List<(FindingKey, Finding)> {
+  match filter {
+    :standing => state.list_findings(name, :standing, after, page_size)
+    :out_of_spec => state.list_findings(name, :out_of_spec, after, page_size)
+    :open => marks.list_open(state, name, after, page_size)
+    :withdrawn => state.list_findings(name, :withdrawn, after, page_size)
   }
 }

@@ -7,7 +7,7 @@ import server/store
 import ./audit
 import ./batches { Batch }
 import ./charts { Chart, Period }
-import ./findings { Filter, Finding }
+import ./findings { Category, Finding }
 import ./history { Acknowledgement, Correction, Entry }
 import ./limits { Limits }
 import ./marks { Mark, MarkIndexes }
