@@ -27,6 +27,25 @@ pub type Command =
   | recalibrate(name: Name, recalibration: Recalibration)
   | acknowledge(name: Name, request: Acknowledgement)
 
+// The word that begins a request.
+table Verb    | word: Str {
+  chart       | "CHART"
+  result      | "RESULT"
+  approve     | "APPROVE"
+  correct     | "CORRECT"
+  recalibrate | "RECALIBRATE"
+  acknowledge | "ACKNOWLEDGE"
+  status      | "STATUS"
+  charts      | "CHARTS"
+  batches     | "BATCHES"
+  baselines   | "BASELINES"
+  findings    | "FINDINGS"
+  finding     | "FINDING"
+  episodes    | "EPISODES"
+  episode     | "EPISODE"
+  history     | "HISTORY"
+}
+
 // Parses a connection's first line, and returns its token, which may have spaces in it.
 pub fn parse_sign_in(line: [u8]) -> Text {
   text = line.utf8() else fail Rejection.not_signed_in
@@ -35,55 +54,55 @@ pub fn parse_sign_in(line: [u8]) -> Text {
 }
 
 pub fn parse(line: [u8]) -> Request {
-  if not begins_with_command(line) { fail Rejection.unknown_command }
+  // The verb comes first, since a line that has none closes the connection, whatever else is in it.
+  verb = verb_of(line) else fail Rejection.unknown_command
   text = line.utf8() else fail Rejection.bad_encoding
   words = text.words().list()
-  match words[..] {
-    ["CHART", name, size, low, high] =>
+  arguments = words[1..]
+  match (verb, arguments) {
+    (:chart, [name, size, low, high]) =>
       :command(:create(parse_name(name), parse_chart(size, low, high)))
-    ["RESULT", name, first, _, ..] =>
-      :command(:record(parse_name(name), parse_number(first), words[3..].map(parse_value)))
-    ["APPROVE", name, first, last] =>
+    (:result, [name, first, _, ..]) =>
+      :command(:record(parse_name(name), parse_number(first), arguments[2..].map(parse_value)))
+    (:approve, [name, first, last]) =>
       :command(:approve(parse_name(name), parse_period(first, last), []))
-    ["APPROVE", name, first, last, "without", _, ..] =>
-      :command(:approve(parse_name(name), parse_period(first, last), parse_batches(words[5..])))
-    ["CORRECT", name, number, from, to, _, ..] => :command(:correct(parse_name(name), Correction {
+    (:approve, [name, first, last, "without", _, ..]) =>
+      :command(:approve(parse_name(name), parse_period(first, last), parse_batches(arguments[4..])))
+    (:correct, [name, number, from, to, _, ..]) => :command(:correct(parse_name(name), Correction {
       result_number: parse_number(number),
       from: parse_value(from),
       to: parse_value(to),
-      reason: parse_note(words[5..]),
+      reason: parse_note(arguments[4..]),
     }))
-    ["RECALIBRATE", name, number, _, ..] => :command(:recalibrate(parse_name(name), Recalibration {
+    (:recalibrate, [name, number, _, ..]) => :command(:recalibrate(parse_name(name), Recalibration {
       before_result: parse_number(number),
-      note: parse_note(words[3..]),
+      note: parse_note(arguments[2..]),
     }))
-    ["ACKNOWLEDGE", name, first, last, latest, _, ..] => :command(
-      :acknowledge(parse_name(name), parse_acknowledgement(first, last, latest, words[5..]))
+    (:acknowledge, [name, first, last, latest, _, ..]) => :command(
+      :acknowledge(parse_name(name), parse_acknowledgement(first, last, latest, arguments[4..]))
     )
-    ["STATUS", name] => :query(:status(parse_name(name)))
-    ["CHARTS"] => :query(:charts(none))
-    ["CHARTS", after] => :query(:charts(parse_name(after)))
-    ["BATCHES", name, ..] => :query(:batches(parse_name(name), parse_after(words[2..])))
-    ["BASELINES", name, ..] => :query(:baselines(parse_name(name), parse_after(words[2..])))
-    ["FINDINGS", name] => :query(:findings(parse_name(name), :standing, 0))
-    ["FINDINGS", name, filter, ..] =>
-      :query(:findings(parse_name(name), parse_filter(filter), parse_after(words[3..])))
-    ["FINDING", name, number] => :query(:finding(parse_name(name), parse_number(number)))
-    ["EPISODES", name] => :query(:episodes(parse_name(name), :open, 0))
-    ["EPISODES", name, filter, ..] =>
-      :query(:episodes(parse_name(name), parse_episode_filter(filter), parse_after(words[3..])))
-    ["EPISODE", name, batch, ..] =>
-      :query(:episode(parse_name(name), parse_number(batch), parse_after(words[3..])))
-    ["HISTORY", name, ..] => :query(:history(parse_name(name), parse_after(words[2..])))
+    (:status, [name]) => :query(:status(parse_name(name)))
+    (:charts, []) => :query(:charts(none))
+    (:charts, [after]) => :query(:charts(parse_name(after)))
+    (:batches, [name, ..]) => :query(:batches(parse_name(name), parse_after(arguments[1..])))
+    (:baselines, [name, ..]) => :query(:baselines(parse_name(name), parse_after(arguments[1..])))
+    (:findings, [name]) => :query(:findings(parse_name(name), :standing, 0))
+    (:findings, [name, filter, ..]) =>
+      :query(:findings(parse_name(name), parse_filter(filter), parse_after(arguments[2..])))
+    (:finding, [name, number]) => :query(:finding(parse_name(name), parse_number(number)))
+    (:episodes, [name]) => :query(:episodes(parse_name(name), :open, 0))
+    (:episodes, [name, filter, ..]) =>
+      :query(:episodes(parse_name(name), parse_episode_filter(filter), parse_after(arguments[2..])))
+    (:episode, [name, batch, ..]) =>
+      :query(:episode(parse_name(name), parse_number(batch), parse_after(arguments[2..])))
+    (:history, [name, ..]) => :query(:history(parse_name(name), parse_after(arguments[1..])))
     else => fail Rejection.bad_arguments
   }
 }
 
-fn begins_with_command(line: [u8]) -> Bool {
-  word = line.words().first()?.utf8() else return false
-  word is "CHART" | "RESULT" | "APPROVE" | "CORRECT" | "RECALIBRATE" | "STATUS" | "CHARTS"
-    | "BATCHES" | "BASELINES" | "FINDINGS" | "FINDING" | "HISTORY" | "ACKNOWLEDGE" | "EPISODES"
-    | "EPISODE"
+fn verb_of(line: [u8]) -> Verb? {
+  word = try line.words().first()?.utf8()
+  Verb.all.first_where(verb => verb.word == word)
 }
 
 fn parse_chart(size: Str, low: Str, high: Str) -> Chart {
