@@ -1,6 +1,6 @@
 // The requests that only read. Each finds its rows, and replies.stet turns them into text.
 import ./episodes
-import ./findings { FindingFilter, Finding }
+import ./findings { Finding, FindingFilter }
 import ./marks
 import ./protocol { Query }
 import ./rejection { Rejection }
